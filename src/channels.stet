@@ -1,0 +1,75 @@
+// Wi-Fi channels, and the frequencies that they cover.
+import json { Json }
+
+// A channel is centered 5 MHz above `base_mhz` for each of its number.
+pub table Band | label: Str | base_mhz: Int {
+  ghz_2_4      | "2.4"      | 2407
+  ghz_5        | "5"        | 5000
+  ghz_6        | "6"        | 5950
+}
+
+pub Band is Json {
+  ghz_2_4 as "2.4"
+  ghz_5 as "5"
+  ghz_6 as "6"
+}
+
+// In MHz.
+pub type Width = Int where it is 20 | 40 | 80 | 160 | 320, "must be 20, 40, 80, 160 or 320"
+
+// `number` is at the center of the whole width, so 36 to 48 bonded together are number 42.
+pub data Channel is Json { band: Band, number: u8, width: Width }
+  where exists(band, number, width), "isn't the center of a channel of that band and width"
+
+// A wide channel has to be at a standard center. Otherwise a primary channel that was sent by
+// mistake would stand for the wrong frequencies, and leave part of a radar's channel unbarred.
+fn exists(band: Band, number: Int, width: Int) -> Bool {
+  match (band, width) {
+    (:ghz_2_4, 20) => 1 <= number <= 14
+    (:ghz_2_4, 40) => 3 <= number <= 11
+    (:ghz_5, 20) => 32 <= number <= 177
+    (:ghz_5, 40) =>
+      number is 38 | 46 | 54 | 62 | 102 | 110 | 118 | 126 | 134 | 142 | 151 | 159 | 167 | 175
+    (:ghz_5, 80) => number is 42 | 58 | 106 | 122 | 138 | 155 | 171
+    (:ghz_5, 160) => number is 50 | 114 | 163
+    (:ghz_6, 20) => 1 <= number <= 233
+    (:ghz_6, 40) => 3 <= number <= 227 and number % 8 == 3
+    (:ghz_6, 80) => 7 <= number <= 215 and number % 16 == 7
+    (:ghz_6, 160) => 15 <= number <= 207 and number % 32 == 15
+    (:ghz_6, 320) => 31 <= number <= 191 and number % 32 == 31
+    else => false
+  }
+}
+
+table center_mhz(band: Band, number: u8) -> Int {
+  :ghz_2_4 | 14 => 2484
+  :ghz_6   | 2  => 5935
+  _        | _  => band.base_mhz + 5 * Int(number)
+}
+
+fn Channel.low_mhz(self) -> Int { center_mhz(@band, @number) - @width / 2 }
+fn Channel.high_mhz(self) -> Int { center_mhz(@band, @number) + @width / 2 }
+
+// Whether the channel takes in the 1 MHz that begins at `mhz`.
+pub spec fn Channel.covers(self, mhz: Int) -> Bool {
+  2 * center_mhz(@band, @number) - @width <= 2 * mhz < 2 * center_mhz(@band, @number) + @width
+}
+
+// Channels that only touch at an edge share nothing.
+pub fn Channel.shared_mhz(self, other: Channel) -> Int {
+  claim 0 <= result <= min(@width, other.width)
+
+  max(min(@high_mhz(), other.high_mhz()) - max(@low_mhz(), other.low_mhz()), 0)
+}
+
+pub fn Channel.overlaps(self, other: Channel) -> Bool {
+  claim result == any mhz: Int { @covers(mhz) and other.covers(mhz) }
+
+  spec lowest = max(@low_mhz(), other.low_mhz())
+  prove if @shared_mhz(other) > 0 { @covers(lowest) and other.covers(lowest) }
+  @shared_mhz(other) > 0
+}
+
+pub Channel is Shown {
+  fn text(self) -> LogLine { "channel {@number} ({@low_mhz()} to {@high_mhz()} MHz)" }
+}

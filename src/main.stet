@@ -1,0 +1,32 @@
+// adviser --listen HOST:PORT
+//
+// A UDP server that turns each access point's scan into channel advice.
+import cli
+import io
+import net
+import serving
+import tasks
+import ./bars { Bars, LiveBars }
+import ./server
+
+data Options is cli.Cli {
+  listen: net.Address,  // where access points send their requests
+}
+
+// The exit code is 2 for a bad option, and 1 for any other failure.
+fn main() -> u8 {
+  options = cli.read<Options>("adviser")
+  _serving = serving.begin()
+  with LiveBars = Bars.new() {
+    socket = net.listen_udp(options.listen.host, options.listen.port)
+    Console.line("listening on {options.listen}")
+    was_told_to_stop = tasks.cancel_when(
+      () => {
+        server.serve(socket)
+        tasks.is_canceled()
+      },
+      () => { _ = Signal.wait_for_term() },
+    )
+    if was_told_to_stop { 0 } else { io.report(1, "adviser: the socket failed") }
+  }
+}

@@ -1,0 +1,46 @@
+// These tests run the real main on a simulated network and clock.
+import server/scenarios { checkpoint, send_sigterm, udp_connect_to, write_bytes }
+
+with scenarios
+
+fn with_server(scenario: fn()) {
+  scenarios.run(main, settings: ["--listen", "127.0.0.1:8090"], scenario)
+}
+
+// Sends a datagram from the named access point, and returns the reply, which is empty if none came.
+fn send(datagram: [u8], from: Str = "hall") -> Text {
+  udp_connect_to(from, 8090)
+  write_bytes(from, datagram, 5s).bytes().utf8_lossy()
+}
+
+test "a radar report is acknowledged" {
+  with_server(() => {
+    expect send(`{"type":"radar","id":7,"channel":{"band":"5","number":58,"width":80}}`)
+      == `{"type":"barred","id":7,"channel":{"band":"5","number":58,"width":80},"minutes":30}`
+  })
+}
+
+test "an invalid request is told what's wrong" {
+  with_server(() => {
+    expect send(`{"type":"radar","id":7,"channel":{"band":"5","number":52,"width":80}}`)
+      == `{"type":"invalid","id":7,"message":"\"channel\": `
+        + `isn't the center of a channel of that band and width"}`
+  })
+}
+
+test "a datagram that isn't a request gets no reply" {
+  with_server(() => {
+    expect send([0, 1, 0xff]) == ""
+    expect send(`{"type":"radar","id":7,"chan`) == ""
+    expect send(`{"type":"radar","channel":{"band":"5","number":52,"width":20}}`) == ""
+    expect send(send(`{"type":"radar","id":7}`)) == ""
+  })
+}
+
+test "a shutdown is prompt and clean" {
+  with_server(() => {
+    since = checkpoint()
+    send_sigterm()
+    expect since.exit_codes() == [0] and checkpoint().at - since.at < 1000
+  })
+}

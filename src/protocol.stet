@@ -1,0 +1,40 @@
+// A request is one JSON object in one datagram, and so is its reply. README.md describes them.
+import format { Flat }
+import json { Json }
+import ./channels { Channel }
+
+pub const max_datagram_size = 65_535
+
+// The client chooses it, and the reply repeats it.
+pub type RequestId = Int
+
+pub data RadarReport { channel: Channel }
+pub type Request = radar(RadarReport)
+pub Request is Json { tag = :member("type") }
+
+pub data Bar { channel: Channel, minutes: Int }
+pub data Problem { message: Text }
+pub type Answer = barred(Bar) | invalid(Problem)
+pub Answer is Json { tag = :member("type") }
+
+// Either a request or a reply.
+data Message<T> { id: RequestId, body: Flat<T> }
+
+Message<T: Json> is Json
+
+// Returns none if the datagram isn't meant as a request, and so gets no reply. Two servers that
+// answered each other's complaints would never stop.
+pub fn request_id(datagram: [u8]) -> RequestId? {
+  document = json.parse(datagram) catch _ { return none }
+  if (try document.at("type").as_text()) is not "radar" { return none }
+  document.at("id").as_int()
+}
+
+// A misspelled field is refused, since skipping it could change the advice.
+pub fn read_request(datagram: [u8]) -> Request fails json.Error {
+  json.decode_strict<Message<Request>>(datagram).body.value
+}
+
+pub fn write_reply(id: RequestId, take answer: Answer) -> Text {
+  json.encode(Message { id, body: Flat(answer) })
+}

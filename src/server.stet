@@ -1,0 +1,48 @@
+// Receives datagrams, and answers each in a task of its own.
+import net
+import tasks
+import ./bars { LiveBars }
+import ./protocol { Answer, Bar, Problem }
+
+const bar_minutes = 30
+const max_open_requests = 64
+
+data Datagram { sender: net.Peer, bytes: List<u8> }
+
+// Returns when it's canceled, or if the socket fails.
+pub fn serve(socket: net.Socket) {
+  tasks.workers<Datagram>(
+    max_tasks: max_open_requests,
+    limits: tasks.request_limits,
+    () => next_datagram(socket),
+    datagram => reply_to(socket, datagram),
+  )
+}
+
+fn next_datagram(socket: net.Socket) -> tasks.Next<Datagram> {
+  var bytes = List<u8>()
+  match Udp.receive(socket, edit bytes, protocol.max_datagram_size) {
+    :ok(_, sender) => :ok(Datagram { sender, bytes })
+    :refused | :timed_out => :not_yet
+    :closed | :canceled | :malformed => :done
+  }
+}
+
+fn reply_to(socket: net.Socket, datagram: Datagram) {
+  id = protocol.request_id(datagram.bytes) else return
+  reply = protocol.write_reply(id, answer(datagram.bytes))
+
+  // If the reply is lost, here or on the way, the client asks again.
+  _ = Udp.reply(socket, datagram.sender, reply)
+}
+
+fn answer(datagram: [u8]) -> Answer {
+  request = protocol.read_request(datagram) catch e { return :invalid(Problem { message: "{e}" }) }
+  match request {
+    :radar(report) => {
+      LiveBars.bar(report.channel, Clock.monotonic() + 1m * bar_minutes)
+      Log.line("radar on {report.channel}")
+      :barred(Bar { channel: report.channel, minutes: bar_minutes })
+    }
+  }
+}
