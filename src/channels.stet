@@ -18,12 +18,12 @@ pub Band is Json {
 pub type Width = Int where it is 20 | 40 | 80 | 160 | 320, "must be 20, 40, 80, 160 or 320"
 
 // `number` is at the center of the whole width, so 36 to 48 bonded together are number 42.
-pub data Channel is Json { band: Band, number: u8, width: Width }
+pub data Channel is Json { band: Band, number: u16, width: Width }
   where exists(band, number, width), "isn't the center of a channel of that band and width"
 
 // A wide channel has to be at a standard center. Otherwise a primary channel that was sent by
 // mistake would stand for the wrong frequencies, and leave part of a radar's channel unbarred.
-fn exists(band: Band, number: Int, width: Int) -> Bool {
+pub fn exists(band: Band, number: Int, width: Int) -> Bool {
   match (band, width) {
     (:ghz_2_4, 20) => 1 <= number <= 14
     (:ghz_2_4, 40) => 3 <= number <= 11
@@ -41,7 +41,7 @@ fn exists(band: Band, number: Int, width: Int) -> Bool {
   }
 }
 
-table center_mhz(band: Band, number: u8) -> Int {
+table center_mhz(band: Band, number: u16) -> Int {
   :ghz_2_4 | 14 => 2484
   :ghz_6   | 2  => 5935
   _        | _  => band.base_mhz + 5 * Int(number)

@@ -17,7 +17,8 @@ test "channels cover the frequencies that IEEE 802.11 gives them" {
 }
 
 test "channels may overlap in part, and don't if they only touch" {
-  expect [1, 2, 3, 4, 5, 6].map(n => ghz_2_4(1).shared_mhz(ghz_2_4(u8(n)))) == [20, 15, 10, 5, 0, 0]
+  expect [1, 2, 3, 4, 5, 6].map(n => ghz_2_4(1).shared_mhz(ghz_2_4(u16(n))))
+    == [20, 15, 10, 5, 0, 0]
   expect ghz_5(50, 160).shared_mhz(ghz_5(64)) == 20
   expect not ghz_5(42, 80).overlaps(ghz_5(52))
   expect not ghz_5(149).overlaps(ghz_6(149))

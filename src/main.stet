@@ -1,28 +1,32 @@
-// adviser --listen HOST:PORT
+// adviser --listen HOST:PORT --region FILE
 //
 // A UDP server that turns each access point's scan into channel advice.
 import cli
 import io
 import net
 import serving
+import settings
 import tasks
 import ./bars { Bars, LiveBars }
+import ./region { Region }
 import ./server
 
 data Options is cli.Cli {
   listen: net.Address,  // where access points send their requests
+  region: cli.File,     // the regional table
 }
 
-// The exit code is 2 for a bad option, and 1 for any other failure.
+// The exit code is 2 for a bad option or table, and 1 for any other failure.
 fn main() -> u8 {
   options = cli.read<Options>("adviser")
+  region = settings.json_file<Region>(options.region.path())
   _serving = serving.begin()
   with LiveBars = Bars.new() {
     socket = net.listen_udp(options.listen.host, options.listen.port)
     Console.line("listening on {options.listen}")
     was_told_to_stop = tasks.cancel_when(
       () => {
-        server.serve(socket)
+        server.serve(socket, region)
         tasks.is_canceled()
       },
       () => { _ = Signal.wait_for_term() },

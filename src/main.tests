@@ -1,10 +1,17 @@
 // These tests run the real main on a simulated network and clock.
-import server/scenarios { checkpoint, send_sigterm, udp_connect_to, write_bytes }
+import server/scenarios { checkpoint, send_sigterm, start, write_file, udp_connect_to, write_bytes }
 
 with scenarios
 
-fn with_server(scenario: fn()) {
-  scenarios.run(main, settings: ["--listen", "127.0.0.1:8090"], scenario)
+const eu_table: [u8] = embed "../regions/eu.json"
+
+fn with_server(region: [u8] = eu_table, scenario: fn()) {
+  scenarios.run(
+    main,
+    settings: ["--listen", "127.0.0.1:8090", "--region", "region.json"],
+    files: [("region.json", region)],
+    scenario,
+  )
 }
 
 // Sends a datagram from the named access point, and returns the reply, which is empty if none came.
@@ -42,5 +49,18 @@ test "a shutdown is prompt and clean" {
     since = checkpoint()
     send_sigterm()
     expect since.exit_codes() == [0] and checkpoint().at - since.at < 1000
+  })
+}
+
+test "the server won't start with a bad table" {
+  with_server(() => {
+    send_sigterm()
+    write_file(
+      "region.json",
+      `{"bar_minutes":0,"choices":[{"band":"5","width":20,"numbers":[36]}]}`,
+    )
+    since = checkpoint()
+    start([])
+    expect since.exit_codes() == [2] and since.was_logged("bar_minutes")
   })
 }

@@ -3,19 +3,19 @@ import net
 import tasks
 import ./bars { LiveBars }
 import ./protocol { Answer, Bar, Problem }
+import ./region { Region }
 
-const bar_minutes = 30
 const max_open_requests = 64
 
 data Datagram { sender: net.Peer, bytes: List<u8> }
 
 // Returns when it's canceled, or if the socket fails.
-pub fn serve(socket: net.Socket) {
+pub fn serve(socket: net.Socket, region: Region) {
   tasks.workers<Datagram>(
     max_tasks: max_open_requests,
     limits: tasks.request_limits,
     () => next_datagram(socket),
-    datagram => reply_to(socket, datagram),
+    datagram => reply_to(socket, region, datagram),
   )
 }
 
@@ -28,21 +28,21 @@ fn next_datagram(socket: net.Socket) -> tasks.Next<Datagram> {
   }
 }
 
-fn reply_to(socket: net.Socket, datagram: Datagram) {
+fn reply_to(socket: net.Socket, region: Region, datagram: Datagram) {
   id = protocol.request_id(datagram.bytes) else return
-  reply = protocol.write_reply(id, answer(datagram.bytes))
+  reply = protocol.write_reply(id, answer(region, datagram.bytes))
 
   // If the reply is lost, here or on the way, the client asks again.
   _ = Udp.reply(socket, datagram.sender, reply)
 }
 
-fn answer(datagram: [u8]) -> Answer {
+fn answer(region: Region, datagram: [u8]) -> Answer {
   request = protocol.read_request(datagram) catch e { return :invalid(Problem { message: "{e}" }) }
   match request {
     :radar(report) => {
-      LiveBars.bar(report.channel, Clock.monotonic() + 1m * bar_minutes)
+      LiveBars.bar(report.channel, Clock.monotonic() + region.bar_duration())
       Log.line("radar on {report.channel}")
-      :barred(Bar { channel: report.channel, minutes: bar_minutes })
+      :barred(Bar { channel: report.channel, minutes: region.bar_minutes })
     }
   }
 }
