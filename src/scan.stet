@@ -1,0 +1,65 @@
+// What one of an access point's radios hears, and which of those networks count against it.
+import ./bssid { Bssid }
+import ./channels { Channel, Width }
+
+pub type Percent = Int where 0 <= it <= 100
+
+pub data Neighbor {
+  bssid: Bssid,
+  channel: Channel,
+  signal: i8,     // in dBm
+  busy: Percent,  // of the time
+}
+
+pub data Scan {
+  current: Channel,
+  max_width: Width,       // the widest channel that the radio can use
+  own: List<Bssid> = [],  // the networks that move when this radio does
+  neighbors: List<Neighbor>,
+} where current.width <= max_width, "max_width can't be less than the current channel's width"
+
+// A radio that counted its own network would find every channel better than the one it's on.
+pub spec fn Scan.competes_with(self, neighbor: Neighbor) -> Bool {
+  neighbor.channel.band == @current.band and not @own.has(neighbor.bssid)
+}
+
+// Of a network's listings, the highest ranked counts. Different listings never tie, so the order of
+// the scan doesn't matter.
+fn Neighbor.rank(self) -> (i8, Int, Int, u16) { (@signal, @busy, @channel.width, @channel.number) }
+
+// Returns one listing for each network that competes with the radio.
+pub fn Scan.competitors(self) -> List<Neighbor> {
+  // No network counts twice.
+  claim every i, a in result {
+    every j, b in result { i == j or a.bssid != b.bssid }
+  }
+
+  // Nothing is made up, and every competitor counts, at the strongest that it was heard.
+  claim every counted in result { @neighbors.has(counted) and @competes_with(counted) }
+  claim every listed in @neighbors {
+    if @competes_with(listed) {
+      any counted in result {
+        counted.bssid == listed.bssid and counted.signal >= listed.signal
+      }
+    }
+  }
+
+  var listings = Map<Bssid, Neighbor>()
+  for at, neighbor in @neighbors {
+    invariant every bssid, kept in listings { kept.bssid == bssid }
+    invariant every listed in @neighbors[..at] {
+      if @competes_with(listed) {
+        listings.get(listed.bssid) is some(kept) and kept.signal >= listed.signal
+      }
+    }
+
+    if neighbor.channel.band != @current.band or @own.has(neighbor.bssid) { continue }
+    if listings.get(neighbor.bssid) is some(earlier) and earlier.rank() >= neighbor.rank() {
+      continue
+    }
+
+    listings[neighbor.bssid] = neighbor
+  }
+
+  listings.values()
+}

@@ -1,0 +1,33 @@
+import ./helpers { ghz_2_4, ghz_5, network, neighbor }
+
+fn competitors(neighbors: [Neighbor], own: [Bssid] = []) -> List<Neighbor> {
+  Scan { current: ghz_5(36), max_width: 80, own, neighbors }.competitors()
+}
+
+test "of two listings, the stronger counts, then the busier, the wider and the higher" {
+  listing = neighbor(1, ghz_5(40), signal: -60, busy: 50)
+  other = each(
+    neighbor(1, ghz_5(40), signal: -60, busy: 50),
+    neighbor(1, ghz_5(36), signal: -59, busy: 0),
+    neighbor(1, ghz_5(36), signal: -60, busy: 51),
+    neighbor(1, ghz_5(38, 40), signal: -60, busy: 50),
+    neighbor(1, ghz_5(44), signal: -60, busy: 50),
+  )
+  expect competitors([listing, other]) == [other]
+  expect competitors([other, listing]) == [other]
+}
+
+test "two networks that are alike both count" {
+  twins = [neighbor(1, ghz_5(36)), neighbor(2, ghz_5(36))]
+  expect competitors(twins) == twins
+}
+
+test "a stronger listing in another band doesn't hide the one in this band" {
+  here = neighbor(1, ghz_5(36), signal: -70)
+  expect competitors([neighbor(1, ghz_2_4(6), signal: -40), here]) == [here]
+}
+
+test "the radio's own networks don't count" {
+  stranger = neighbor(2, ghz_5(36))
+  expect competitors([neighbor(1, ghz_5(36)), stranger], own: [network(1)]) == [stranger]
+}
