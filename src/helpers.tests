@@ -2,6 +2,8 @@ import ./bssid { Bssid }
 import ./channels { Channel, Width }
 import ./scan { Neighbor, Percent }
 
+pub const eu_table: [u8] = embed "../regions/eu.json"
+
 pub fn ghz_2_4(number: u16, width: Width = 20) -> Channel {
   Channel { band: :ghz_2_4, number, width }
 }

@@ -1,9 +1,8 @@
 // These tests run the real main on a simulated network and clock.
 import server/scenarios { checkpoint, send_sigterm, start, write_file, udp_connect_to, write_bytes }
+import ./helpers { eu_table }
 
 with scenarios
-
-const eu_table: [u8] = embed "../regions/eu.json"
 
 fn with_server(region: [u8] = eu_table, scenario: fn()) {
   scenarios.run(

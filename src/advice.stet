@@ -1,0 +1,104 @@
+// Decides whether a radio should stay or move.
+import ./channels { Channel }
+import ./rating { Rating, rate, score }
+import ./region { Region }
+import ./scan { Scan }
+
+// What the disruption of a move is taken to cost, as a percentage of the current score.
+pub type Margin = u32
+
+// Why the current channel should be left.
+pub type Reason = gain | radar | not_in_table
+
+pub data Stay { current: Rating }
+pub data Move { reason: Reason, current: Rating, target: Rating }
+pub data NoChannel { reason: Reason, current: Rating }
+pub type Advice = stay(Stay) | move(Move) | no_channel(NoChannel)
+
+pub spec fn Advice.recommended(self) -> Channel? {
+  match self {
+    :stay(stay) => stay.current.channel
+    :move(move) => move.target.channel
+    :no_channel(_) => none
+  }
+}
+
+spec fn is_permitted(channel: Channel, scan: Scan, region: Region, barred: [Channel]) -> Bool {
+  region.lists(channel)
+    and channel.band == scan.current.band
+    and channel.width <= scan.max_width
+    and every bar in barred { not channel.overlaps(bar) }
+}
+
+fn permitted_channels(scan: Scan, region: Region, barred: [Channel]) -> List<Channel> {
+  claim every channel: Channel {
+    result.has(channel) == is_permitted(channel, scan, region, barred)
+  }
+
+  region.channels().filter(channel => {
+    channel.band == scan.current.band
+      and channel.width <= scan.max_width
+      and not is_barred(channel, barred)
+  })
+}
+
+fn is_barred(channel: Channel, barred: [Channel]) -> Bool {
+  barred.any(bar => channel.overlaps(bar))
+}
+
+spec fn gain_exceeds_margin(scan: Scan, target: Channel, margin: Int) -> Bool {
+  100 * score(target, scan.competitors()) > (100 + margin) * score(scan.current, scan.competitors())
+}
+
+pub fn advise(scan: Scan, region: Region, barred: [Channel], margin: Margin) -> Advice {
+  // Not one MHz of a recommended channel is barred.
+  claim if result.recommended() is some(channel) {
+    every bar in barred {
+      every mhz: Int { not (channel.covers(mhz) and bar.covers(mhz)) }
+    }
+  }
+
+  // A permitted channel is recommended whenever there is one.
+  claim match result.recommended() {
+    some(channel) => is_permitted(channel, scan, region, barred)
+    none => every channel: Channel { not is_permitted(channel, scan, region, barred) }
+  }
+
+  // A move is to the best channel, and leaves a permitted one only for more than the margin.
+  claim if result is :move(move) {
+    move.target.channel != scan.current
+      and (gain_exceeds_margin(scan, move.target.channel, margin)
+        or not is_permitted(scan.current, scan, region, barred))
+      and every other: Channel {
+        if is_permitted(other, scan, region, barred) {
+          score(other, scan.competitors()) <= score(move.target.channel, scan.competitors())
+        }
+      }
+  }
+
+  // A radio stays only if no move is worth making.
+  claim if result is :stay(stay) {
+    stay.current.channel == scan.current and every other: Channel {
+      if is_permitted(other, scan, region, barred) { not gain_exceeds_margin(scan, other, margin) }
+    }
+  }
+
+  competitors = scan.competitors()
+  current = rate(scan.current, competitors)
+  permitted = permitted_channels(scan, region, barred)
+  reason: Reason = if permitted.has(scan.current) {
+    :gain
+  } else if is_barred(scan.current, barred) {
+    :radar
+  } else {
+    :not_in_table
+  }
+
+  // A tie goes to the channel that comes first in the table.
+  best = permitted.max_by(channel => score(channel, competitors))
+    else return :no_channel(NoChannel { reason, current })
+  target = rate(best, competitors)
+  gain = target.score - current.score
+  if reason is :gain and 100 * gain <= margin * current.score { return :stay(Stay { current }) }
+  :move(Move { reason, current, target })
+}
