@@ -75,3 +75,17 @@ test "a radio isn't told to stay when everything is barred" {
   barred = [ghz_5(50, 160), ghz_5(114, 160), ghz_5(138, 80)]
   expect outcome(ghz_5(52), barred: barred) == :no_channel(:radar)
 }
+
+test "neither a scan's order nor its repeats change the advice" (
+  heard: List<(u8, u8, i8)>,
+  repeats: List<u8>,
+) {
+  // With only five addresses, many listings are of the same network.
+  neighbors =
+    heard.map(((id, n, signal)) => neighbor(id % 5, ghz_2_4(n % 13 + 1), signal, busy: n % 101))
+  repeated = repeats.filter_map(at => neighbors.get(at % 8)) + neighbors.reversed()
+  scan = Scan { current: ghz_2_4(6), max_width: 20, neighbors }
+  region = json.decode<Region>(eu_table)
+  expect advise(Scan { ..scan, neighbors: repeated }, region, [], 20)
+    == advise(scan, region, [], 20)
+}

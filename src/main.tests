@@ -1,14 +1,20 @@
 // These tests run the real main on a simulated network and clock.
-import server/scenarios { checkpoint, send_sigterm, start, write_file, udp_connect_to, write_bytes }
-import ./helpers { eu_table }
+import json
+import tasks
+import server/scenarios {
+  checkpoint, move_clock, send_sigterm, start, wait, write_file, udp_connect_to, write_bytes,
+}
+import ./channels { Channel }
+import ./helpers { eu_table, ghz_2_4, ghz_5, neighbor }
+import ./scan { Neighbor }
 
 with scenarios
 
-fn with_server(region: [u8] = eu_table, scenario: fn()) {
+fn with_server(margin: Str = "20", scenario: fn()) {
   scenarios.run(
     main,
-    settings: ["--listen", "127.0.0.1:8090", "--region", "region.json"],
-    files: [("region.json", region)],
+    settings: ["--listen", "127.0.0.1:8090", "--region", "region.json", "--margin", margin],
+    files: [("region.json", eu_table)],
     scenario,
   )
 }
@@ -17,6 +23,108 @@ fn with_server(region: [u8] = eu_table, scenario: fn()) {
 fn send(datagram: [u8], from: Str = "hall") -> Text {
   udp_connect_to(from, 8090)
   write_bytes(from, datagram, 5s).bytes().utf8_lossy()
+}
+
+// Sends a request whose other fields are `fields`, and returns its reply.
+fn ask(kind: Str, fields: Str, from: Str) -> Text {
+  send(`{"type":"` + kind + `","id":1,` + fields + "}", from)
+}
+
+fn type_of(reply: Str) -> Text { json.parse(reply).at("type").text() }
+
+fn report_radar(channel: Channel, from: Str = "attic") -> Text {
+  type_of(ask("radar", `"channel":` + json.encode(channel), from))
+}
+
+// Returns the reply's type, and for a move, the channel's number and width.
+fn advice_for(current: Channel, neighbors: List<Neighbor> = [], from: Str = "hall") -> Text {
+  fields =
+    `"max_width":80,"current":` + json.encode(current) + `,"neighbors":` + json.encode(neighbors)
+  reply = ask("scan", fields, from)
+  if type_of(reply) != "move" { return type_of(reply) }
+  target = json.parse(reply).at("target").at("channel").decode<Channel>()
+  "move {target.number}/{target.width}"
+}
+
+test "a move comes with its reason, its width and the sources of interference" {
+  with_server(() => {
+    reply = send("""
+      \{"type": "scan", "id": 8, "max_width": 20, "own": ["02:00:00:00:00:01"],
+       "current": \{"band": "2.4", "number": 6, "width": 20},
+       "neighbors": [
+        \{"bssid": "02:00:00:00:00:01", "channel": \{"band": "2.4", "number": 6, "width": 20}, "signal": -20, "busy": 90},
+        \{"bssid": "02:00:00:00:00:AA", "channel": \{"band": "2.4", "number": 4, "width": 20}, "signal": -45, "busy": 80},
+        \{"bssid": "02:00:00:00:00:aa", "channel": \{"band": "2.4", "number": 4, "width": 20}, "signal": -50, "busy": 80},
+        \{"bssid": "02:00:00:00:00:bb", "channel": \{"band": "2.4", "number": 11, "width": 20}, "signal": -85, "busy": 25}]}
+      """)
+    expect reply
+      == `{"type":"move","id":8,"reason":"gain",`
+        + `"current":{"channel":{"band":"2.4","number":6,"width":20},"score":14285,"sources":[`
+        + `{"bssid":"02:00:00:00:00:aa","channel":{"band":"2.4","number":4,"width":20},"load":400}]},`
+        + `"target":{"channel":{"band":"2.4","number":11,"width":20},"score":19047,"sources":[`
+        + `{"bssid":"02:00:00:00:00:bb","channel":{"band":"2.4","number":11,"width":20},"load":50}]}}`
+  })
+}
+
+test "--margin sets the gain that a move has to exceed" {
+  (margin, expected) = each(("24", "move 1/20"), ("25", "stay"))
+  with_server(margin, () => {
+    expect advice_for(ghz_2_4(6), [neighbor(1, ghz_2_4(6), busy: 25)]) == expected
+  })
+}
+
+test "one access point's radar bars a channel for the others, for the table's time" {
+  with_server(() => {
+    expect advice_for(ghz_5(58, 80)) == "stay"
+    expect report_radar(ghz_5(64)) == "barred"
+    expect advice_for(ghz_5(58, 80)) == "move 42/80"
+    expect advice_for(ghz_5(42, 80), [neighbor(1, ghz_5(36))]) == "move 106/80"
+
+    wait(29m + 50s)
+    expect advice_for(ghz_5(58, 80)) == "move 42/80"
+    wait(10s)
+    expect advice_for(ghz_5(58, 80)) == "stay"
+  })
+}
+
+test "setting the date doesn't end a bar" {
+  with_server(() => {
+    expect report_radar(ghz_5(64)) == "barred"
+    move_clock(24h)
+    expect advice_for(ghz_5(58, 80)) == "move 42/80"
+  })
+}
+
+test "access points that report at once each see their own bar, and none is lost" {
+  with_server(() => {
+    channels = [ghz_5(50, 160), ghz_5(114, 160), ghz_5(138, 80)]
+    replies = simulate(only: [], () => tasks.map_index(3, i => {
+      from = "room-{i}"
+      (report_radar(channels[i], from), advice_for(ghz_5(u16([52, 100, 140][i])), from: from))
+    }))
+
+    expect replies.all(((report, advice)) => report == "barred" and advice != "stay")
+    expect advice_for(ghz_5(36)) == "no_channel"
+  })
+}
+
+test "a scan that's out of range or misspelled is refused" {
+  scan = `"max_width":40,"own":[],"current":{"band":"5","number":38,"width":40},"neighbors":[`
+    + `{"bssid":"02:00:00:00:00:aa","channel":{"band":"6","number":1,"width":20},"signal":-50,"busy":100}]`
+  with_server(() => {
+    expect type_of(ask("scan", scan, "hall")) == "stay"
+    for (good, bad) in [
+      (`"max_width":40`, `"max_width":20`),
+      (`"own"`, `"owned"`),
+      (`"band":"6"`, `"band":"60"`),
+      (`:aa`, ""),
+      (`-50`, `-129`),
+      (`100`, `101`),
+      (`,"busy":100`, ""),
+    ] {
+      expect type_of(ask("scan", scan.replace(good, bad), "hall")) == "invalid"
+    }
+  })
 }
 
 test "a radar report is acknowledged" {

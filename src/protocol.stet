@@ -1,7 +1,9 @@
 // A request is one JSON object in one datagram, and so is its reply. README.md describes them.
 import format { Flat }
 import json { Json }
+import ./advice { Advice, Move, NoChannel, Stay }
 import ./channels { Channel }
+import ./scan { Scan }
 
 pub const max_datagram_size = 65_535
 
@@ -9,13 +11,21 @@ pub const max_datagram_size = 65_535
 pub type RequestId = Int
 
 pub data RadarReport { channel: Channel }
-pub type Request = radar(RadarReport)
+pub type Request = scan(Scan) | radar(RadarReport)
 pub Request is Json { tag = :member("type") }
 
 pub data Bar { channel: Channel, minutes: Int }
 pub data Problem { message: Text }
-pub type Answer = barred(Bar) | invalid(Problem)
+pub type Answer = stay(Stay) | move(Move) | no_channel(NoChannel) | barred(Bar) | invalid(Problem)
 pub Answer is Json { tag = :member("type") }
+
+pub fn Answer.of(take advice: Advice) -> Answer {
+  match take advice {
+    :stay(stay) => :stay(stay)
+    :move(move) => :move(move)
+    :no_channel(no_channel) => :no_channel(no_channel)
+  }
+}
 
 // Either a request or a reply.
 data Message<T> { id: RequestId, body: Flat<T> }
@@ -26,7 +36,7 @@ Message<T: Json> is Json
 // answered each other's complaints would never stop.
 pub fn request_id(datagram: [u8]) -> RequestId? {
   document = json.parse(datagram) catch _ { return none }
-  if (try document.at("type").as_text()) is not "radar" { return none }
+  if (try document.at("type").as_text()) is not "scan" | "radar" { return none }
   document.at("id").as_int()
 }
 

@@ -1,10 +1,11 @@
 // What one of an access point's radios hears, and which of those networks count against it.
+import json { Json }
 import ./bssid { Bssid }
 import ./channels { Channel, Width }
 
 pub type Percent = Int where 0 <= it <= 100
 
-pub data Neighbor {
+pub data Neighbor is Json {
   bssid: Bssid,
   channel: Channel,
   signal: i8,     // in dBm

@@ -1,21 +1,23 @@
 // Receives datagrams, and answers each in a task of its own.
 import net
 import tasks
+import ./advice { Margin, advise }
 import ./bars { LiveBars }
 import ./protocol { Answer, Bar, Problem }
 import ./region { Region }
 
 const max_open_requests = 64
 
+pub data Policy { region: Region, margin: Margin }
 data Datagram { sender: net.Peer, bytes: List<u8> }
 
 // Returns when it's canceled, or if the socket fails.
-pub fn serve(socket: net.Socket, region: Region) {
+pub fn serve(socket: net.Socket, policy: Policy) {
   tasks.workers<Datagram>(
     max_tasks: max_open_requests,
     limits: tasks.request_limits,
     () => next_datagram(socket),
-    datagram => reply_to(socket, region, datagram),
+    datagram => reply_to(socket, policy, datagram),
   )
 }
 
@@ -28,21 +30,25 @@ fn next_datagram(socket: net.Socket) -> tasks.Next<Datagram> {
   }
 }
 
-fn reply_to(socket: net.Socket, region: Region, datagram: Datagram) {
+fn reply_to(socket: net.Socket, policy: Policy, datagram: Datagram) {
   id = protocol.request_id(datagram.bytes) else return
-  reply = protocol.write_reply(id, answer(region, datagram.bytes))
+  reply = protocol.write_reply(id, answer(policy, datagram.bytes))
 
   // If the reply is lost, here or on the way, the client asks again.
   _ = Udp.reply(socket, datagram.sender, reply)
 }
 
-fn answer(region: Region, datagram: [u8]) -> Answer {
+fn answer(policy: Policy, datagram: [u8]) -> Answer {
   request = protocol.read_request(datagram) catch e { return :invalid(Problem { message: "{e}" }) }
   match request {
+    :scan(scan) => {
+      barred = LiveBars.barred_at(Clock.monotonic())
+      Answer.of(advise(scan, policy.region, barred, policy.margin))
+    }
     :radar(report) => {
-      LiveBars.bar(report.channel, Clock.monotonic() + region.bar_duration())
+      LiveBars.bar(report.channel, Clock.monotonic() + policy.region.bar_duration())
       Log.line("radar on {report.channel}")
-      :barred(Bar { channel: report.channel, minutes: region.bar_minutes })
+      :barred(Bar { channel: report.channel, minutes: policy.region.bar_minutes })
     }
   }
 }
