@@ -1,4 +1,5 @@
 // Wi-Fi channels, and the frequencies that they cover.
+import bytes { Bytes }
 import json { Json }
 
 // A channel is centered 5 MHz above `base_mhz` for each of its number.
@@ -69,6 +70,8 @@ pub fn Channel.overlaps(self, other: Channel) -> Bool {
   prove if @shared_mhz(other) > 0 { @covers(lowest) and other.covers(lowest) }
   @shared_mhz(other) > 0
 }
+
+pub Channel is Bytes
 
 pub Channel is Shown {
   fn text(self) -> LogLine { "channel {@number} ({@low_mhz()} to {@high_mhz()} MHz)" }

@@ -1,4 +1,4 @@
-// adviser --listen HOST:PORT --region FILE [--margin PERCENT]
+// adviser --listen HOST:PORT --region FILE --data FOLDER [--margin PERCENT]
 //
 // A UDP server that turns each access point's scan into channel advice.
 import cli
@@ -6,34 +6,46 @@ import io
 import net
 import serving
 import settings
+import system
 import tasks
+import server/saved_state
 import ./advice { Margin }
 import ./bars { Bars, LiveBars }
 import ./region { Region }
+import ./saved_bars { database }
 import ./server { Policy }
 
 data Options is cli.Cli {
   listen: net.Address,  // where access points send their requests
   region: cli.File,     // the regional table
+  data: cli.File,       // the folder where bars are saved
   margin: Margin = 20,  // the gain, in percent, that a move has to exceed
 }
 
-// The exit code is 2 for a bad option or table, and 1 for any other failure.
+// Returns true if it was told to stop, and false if the socket failed.
+fn run(address: net.Address, policy: Policy) -> Bool {
+  saved_bars.restore(policy.region.bar_duration())
+  socket = net.listen_udp(address.host, address.port)
+  Console.line("listening on {address}")
+  tasks.cancel_when(
+    () => {
+      tasks.cancel_when(() => server.serve(socket, policy), saved_bars.keep_up_to_date)
+      tasks.is_canceled()
+    },
+    () => { _ = Signal.wait_for_term() },
+  )
+}
+
+// The exit code is 2 for a bad option or table, 3 if the data is in use, 4 if it's damaged, and 1
+// for any other failure.
 fn main() -> u8 {
+  system.private_file_modes()
   options = cli.read<Options>("adviser")
   region = settings.json_file<Region>(options.region.path())
   policy = Policy { region, margin: options.margin }
   _serving = serving.begin()
-  with LiveBars = Bars.new() {
-    socket = net.listen_udp(options.listen.host, options.listen.port)
-    Console.line("listening on {options.listen}")
-    was_told_to_stop = tasks.cancel_when(
-      () => {
-        server.serve(socket, policy)
-        tasks.is_canceled()
-      },
-      () => { _ = Signal.wait_for_term() },
-    )
+  with saved_state.Store = database.open_in(options.data.path()), LiveBars = Bars.new() {
+    was_told_to_stop = database.upkeep().run(() => run(options.listen, policy))
     if was_told_to_stop { 0 } else { io.report(1, "adviser: the socket failed") }
   }
 }

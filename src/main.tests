@@ -2,7 +2,8 @@
 import json
 import tasks
 import server/scenarios {
-  checkpoint, move_clock, send_sigterm, start, wait, write_file, udp_connect_to, write_bytes,
+  checkpoint, kill, move_clock, power_loss, set_disk_fault, send_sigterm, start, wait, write_file,
+  udp_connect_to, write_bytes,
 }
 import ./channels { Channel }
 import ./helpers { eu_table, ghz_2_4, ghz_5, neighbor }
@@ -13,7 +14,16 @@ with scenarios
 fn with_server(margin: Str = "20", scenario: fn()) {
   scenarios.run(
     main,
-    settings: ["--listen", "127.0.0.1:8090", "--region", "region.json", "--margin", margin],
+    settings: [
+      "--listen",
+      "127.0.0.1:8090",
+      "--region",
+      "region.json",
+      "--data",
+      "data",
+      "--margin",
+      margin,
+    ],
     files: [("region.json", eu_table)],
     scenario,
   )
@@ -30,7 +40,9 @@ fn ask(kind: Str, fields: Str, from: Str) -> Text {
   send(`{"type":"` + kind + `","id":1,` + fields + "}", from)
 }
 
-fn type_of(reply: Str) -> Text { json.parse(reply).at("type").text() }
+fn type_of(reply: Str) -> Text {
+  if reply.is_empty() { "no reply" } else { json.parse(reply).at("type").text() }
+}
 
 fn report_radar(channel: Channel, from: Str = "attic") -> Text {
   type_of(ask("radar", `"channel":` + json.encode(channel), from))
@@ -95,6 +107,66 @@ test "setting the date doesn't end a bar" {
   })
 }
 
+test "a restart begins a bar again, whatever the date is then" {
+  with_server(() => {
+    expect report_radar(ghz_5(64)) == "barred"
+    wait(20m)
+    power_loss()
+    move_clock(24h)
+    start([])
+    wait(29m + 50s)
+    expect advice_for(ghz_5(58, 80)) == "move 42/80"
+    wait(10s)
+    expect advice_for(ghz_5(58, 80)) == "stay"
+  })
+}
+
+test "a restart doesn't bring back a bar that has ended" {
+  with_server(() => {
+    expect report_radar(ghz_5(64)) == "barred"
+    wait(32m)
+    kill()
+    start([])
+    expect advice_for(ghz_5(58, 80)) == "stay"
+  })
+}
+
+test "radar is heeded while the disk is full, and saved once there's room" {
+  with_server(() => {
+    set_disk_fault(:full)
+    expect report_radar(ghz_5(64)) == "not_saved"
+    expect advice_for(ghz_5(58, 80)) == "move 42/80"
+
+    set_disk_fault(:ok)
+    wait(2m)
+    power_loss()
+    start([])
+    expect advice_for(ghz_5(58, 80)) == "move 42/80"
+  })
+}
+
+// A sync holds up the server's one core, so scans wait for it too.
+test "a slow disk delays replies, but loses none" {
+  with_server(() => {
+    set_disk_fault(:slow(50ms))
+    reports = tasks.map_index(70, i => report_radar(ghz_5(64), "room-{i}"))
+    expect reports.all(report => report == "barred")
+    expect advice_for(ghz_5(58, 80)) == "move 42/80"
+  })
+}
+
+test "whatever fails, an acknowledged bar is kept" {
+  with_server(() => {
+    channels = [ghz_5(58, 80), ghz_5(106, 80)]
+    replies = simulate(() => tasks.map_index(2, i => report_radar(channels[i], "room-{i}")))
+    power_loss()
+    start([])
+    for i, reply in replies {
+      if reply == "barred" { expect advice_for(channels[i]) == "move 42/80" }
+    }
+  })
+}
+
 test "access points that report at once each see their own bar, and none is lost" {
   with_server(() => {
     channels = [ghz_5(50, 160), ghz_5(114, 160), ghz_5(138, 80)]
@@ -103,7 +175,10 @@ test "access points that report at once each see their own bar, and none is lost
       (report_radar(channels[i], from), advice_for(ghz_5(u16([52, 100, 140][i])), from: from))
     }))
 
-    expect replies.all(((report, advice)) => report == "barred" and advice != "stay")
+    expect replies.all(
+      ((report, advice)) => report == "barred"
+        and (advice.starts_with("move") or advice == "no_channel")
+    )
     expect advice_for(ghz_5(36)) == "no_channel"
   })
 }

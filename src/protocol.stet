@@ -16,7 +16,15 @@ pub Request is Json { tag = :member("type") }
 
 pub data Bar { channel: Channel, minutes: Int }
 pub data Problem { message: Text }
-pub type Answer = stay(Stay) | move(Move) | no_channel(NoChannel) | barred(Bar) | invalid(Problem)
+
+pub type Answer =
+  | stay(Stay)
+  | move(Move)
+  | no_channel(NoChannel)
+  | barred(Bar)
+  | not_saved
+  | invalid(Problem)
+
 pub Answer is Json { tag = :member("type") }
 
 pub fn Answer.of(take advice: Advice) -> Answer {

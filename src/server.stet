@@ -3,8 +3,10 @@ import net
 import tasks
 import ./advice { Margin, advise }
 import ./bars { LiveBars }
+import ./channels { Channel }
 import ./protocol { Answer, Bar, Problem }
 import ./region { Region }
+import ./saved_bars
 
 const max_open_requests = 64
 
@@ -45,10 +47,20 @@ fn answer(policy: Policy, datagram: [u8]) -> Answer {
       barred = LiveBars.barred_at(Clock.monotonic())
       Answer.of(advise(scan, policy.region, barred, policy.margin))
     }
-    :radar(report) => {
-      LiveBars.bar(report.channel, Clock.monotonic() + policy.region.bar_duration())
-      Log.line("radar on {report.channel}")
-      :barred(Bar { channel: report.channel, minutes: policy.region.bar_minutes })
-    }
+    :radar(report) => bar_channel(report.channel, policy.region)
   }
+}
+
+fn bar_channel(channel: Channel, region: Region) -> Answer {
+  // A report is acknowledged only once its bar is on disk.
+  claim if result is :barred(_) { saved_bars.save(channel) returned _ }
+
+  LiveBars.bar(channel, Clock.monotonic() + region.bar_duration())
+  Log.line("radar on {channel}")
+  saved_bars.save(channel) catch e {
+    Log.line("couldn't save the bar on {channel}: {e}")
+    return :not_saved
+  }
+
+  :barred(Bar { channel, minutes: region.bar_minutes })
 }
