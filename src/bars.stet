@@ -1,5 +1,7 @@
 // The channels that are barred because radar was heard on them. Bars are timed by the steady clock,
 // since a router's date jumps when it first reaches a time server.
+must only panic explicitly  // A panic while Bars is being edited would end the server.
+
 import ./channels { Channel }
 
 // An ended bar's entry is left in place. There are only a few hundred channels.

@@ -1,0 +1,73 @@
+// Tries the built server on real sockets: the largest scan, many access points, and a kill.
+import exec
+import io
+import json
+import net
+import settings
+import tasks
+
+const region: [u8] = embed "../regions/eu.json"
+const largest_datagram = 65_507
+const radar = `{"type":"radar","id":1,"channel":{"band":"5","number":64,"width":20}}`
+
+fn start_server(port: net.Port) -> exec.Child {
+  program = Env.get("PROGRAM") else panic("PROGRAM isn't set")
+  command = exec.any_program(program, [
+    "--listen",
+    "127.0.0.1:{port}",
+    "--region",
+    "eu.json",
+    "--data",
+    "data",
+  ])
+  :started(server) = exec.start(command, exec.Start { output: :pipe, error: :inherit })
+    else panic("the server didn't start")
+  if Exec.stream(server, :output)?.next() is none { panic("the server didn't start") }
+  server
+}
+
+// A scan from channel 58, with as many neighbors as fit in `size` bytes. They're all on channel 36.
+fn scan_of_size(size: Int) -> Text {
+  var scan: Text = `{"type":"scan","id":2,"max_width":80,"current":{"band":"5","number":58,"width":80},"neighbors":[`
+  for n in 0..65_536 {
+    listing = (if n == 0 { "" } else { "," })
+      + "\{\"bssid\":\"02:00:00:00:{(n / 256).hex(2)}:{(n % 256).hex(2)}\","
+      + `"channel":{"band":"5","number":36,"width":20},"signal":-60,"busy":30}`
+    if scan.size + listing.size + 2 > size { break }
+    scan.add(listing)
+  }
+
+  (scan + "]}").pad_end(size)
+}
+
+fn ask(port: net.Port, request: Str) -> json.Doc {
+  :ok(socket) = Udp.connect("127.0.0.1", port) else panic("no socket")
+  if Udp.write(socket, request) is not :sent { panic("couldn't send") }
+  var reply = List<u8>()
+  received = tasks.limit_waits(20s, () => Udp.receive(socket, edit reply, largest_datagram))
+  if received is not :ok(_, _) { panic("no reply") }
+  json.parse(reply)
+}
+
+fn expect_move_from_radar(reply: json.Doc) {
+  if reply.at("reason").text() != "radar" { panic("the bar was ignored") }
+  if reply.at("target").at("channel").at("number").int() != 106 { panic("wrong target") }
+}
+
+fn main() {
+  port = settings.port("PORT") else panic("PORT isn't set")
+  io.save("eu.json", region)
+  first = start_server(port)
+  if ask(port, scan_of_size(largest_datagram)).at("type").text() != "stay" {
+    panic("it didn't stay")
+  }
+
+  if ask(port, radar).at("type").text() != "barred" { panic("the report wasn't acknowledged") }
+  expect_move_from_radar(ask(port, scan_of_size(largest_datagram)))
+  _ = exec.stop(first, :kill, 10s)
+
+  second = start_server(port)
+  scan = scan_of_size(6000)
+  _ = tasks.map_index(1000, max_tasks: 8, _ => expect_move_from_radar(ask(port, scan)))
+  if exec.stop(second, :term, 10s) is not :exited(0) { panic("the server didn't stop cleanly") }
+}
