@@ -12,3 +12,19 @@
 4. A neighbor that's listed twice in my scan counts once.
 5. A bar lasts its whole time, even if the router restarts or its date is set.
 6. I'm told that there's no channel only when none is permitted, and a move is always to the best one.
+
+## Other rules
+- The spec's answers are stay and move. When every channel is barred neither is safe, so there's a third, `no_channel`.
+- A radio is never moved to another band, and neighbors in other bands are ignored.
+- A change of width alone is a move, and has to beat the margin too.
+- A radio leaves a barred channel, or one that isn't in the table, whatever the gain. If it's both, the reason is `radar`.
+- Of channels with the same score, the first in the table wins.
+- Channels that only touch at an edge don't overlap.
+- A neighbor is known by its BSSID, in upper or lower case. Of its listings the strongest counts, then the busiest, the widest and the highest numbered.
+- Sources with the same load go in order of BSSID, and a neighbor with no load isn't one.
+- A channel of 40 MHz or more has to be at a standard center. One bad channel makes the whole request `invalid`, and so does a `max_width` below the current width.
+- Radar can be reported on any channel, even one that isn't in the table. Each report starts the bar's time again.
+- A restart starts each saved bar's time again, since a router can't tell how long it was off. A bar stays saved for up to a minute after it ends, or longer if the disk is failing.
+- All replies wait while a bar is being synced to disk.
+- A datagram gets no reply unless it's JSON with an integer `id` and a `type` of `scan` or `radar`. The largest holds about 650 neighbors.
+- The table is read once, at startup.

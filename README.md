@@ -1,3 +1,60 @@
 # Wireless Channel Adviser
 
-A UDP server for a home router, which turns each access point's scan into channel advice. So far it takes radar reports.
+A UDP server for a home router. Each mesh access point sends the networks that it hears, and is told to stay or move, with a width and the main sources of interference. Channels where radar was heard are barred for a time.
+
+    stet build
+    tmp/main --listen 127.0.0.1:7411 --region regions/eu.json --data data --margin 20
+
+`--margin` is the gain that a move has to exceed, as a percentage of the current channel's score (20 by default). `--data` is where bars are kept across restarts. There's no sign-in, so listen only on the mesh's own network.
+
+`--region` is the regional table: the channels to choose from, and how many minutes radar bars one. [regions/eu.json](regions/eu.json) is a sample, and no authority on the law.
+
+## Protocol
+A request is one JSON object in one datagram, and so is its reply, which repeats the request's integer `id`. If no reply comes, send the request again.
+
+A channel has a `band` (`"2.4"`, `"5"` or `"6"`), a `width` in MHz, and the `number` at the **center** of that width. So 36 to 48 bonded together are `{"band":"5","number":42,"width":80}`.
+
+With the server running, try this in bash:
+
+```bash
+exec 3<>/dev/udp/127.0.0.1/7411
+ask() { echo $1 >&3; timeout 2 dd bs=64k count=1 status=none <&3; echo; }
+
+ask '{"type":"radar","id":1,"channel":{"band":"5","number":64,"width":20}}'
+ask '{"type":"scan","id":2,"max_width":80,"current":{"band":"5","number":58,"width":80},
+  "neighbors":[{"bssid":"02:1a:2b:3c:4d:5e","channel":{"band":"5","number":36,"width":20},"signal":-70,"busy":40}]}'
+```
+```json
+{"type":"barred","id":1,"channel":{"band":"5","number":64,"width":20},"minutes":30}
+{"type":"move","id":2,"reason":"radar","current":{"channel":{"band":"5","number":58,"width":80},"score":80000,"sources":[]},"target":{"channel":{"band":"5","number":106,"width":80},"score":80000,"sources":[]}}
+```
+
+A **radar** report bars its channel for every access point. A **scan** is from one radio, and has its `current` channel, the `max_width` that it can use, and its `neighbors`, each with a `signal` in dBm and the percentage of time that it's `busy`. It may list under `own` the BSSIDs that move with the radio, which don't count against it.
+
+| Reply | Fields | Meaning |
+|-|-|-|
+| `stay` | `current` | No move is worth its disruption. |
+| `move` | `reason`, `current`, `target` | The reason is `gain`, `radar` or `not_in_table`. |
+| `no_channel` | `reason`, `current` | Nothing in this band is permitted. Stop sending, and scan again later. |
+| `barred` | `channel`, `minutes` | The bar is in force, and on disk. |
+| `not_saved` | | The bar is in force, but a restart could lose it. Report it again. |
+| `invalid` | `message` | A field is missing, unknown or out of range. |
+
+## Scores
+`current` and `target` each have a `channel`, its `score`, and as `sources` the three neighbors, at most, with the heaviest `load` on it. A load is in thousandths of the air time, rounded up, and is the product of:
+- **overlap:** the MHz that the two channels share, over the narrower one's width
+- **strength:** from 0 at -95 dBm, rising evenly to 1 at -45 dBm and above
+- **busy time:** at least 2%, for beacons
+
+A score is the radio's share of the channel in kHz: the width × 1000 / (1000 + the sum of the loads), rounded down. So a clear 40 MHz channel scores 40,000, as does 80 MHz shared with one close neighbor that's always busy.
+
+## What's proved and what's tested
+A channel is *permitted* if it's in the table, in the radio's band, no wider than `max_width`, and clear of every bar. For every scan, table, margin and list of bars, it's proved that:
+- No MHz of a recommended channel is barred, whether the advice is to stay or to move.
+- A recommended channel is permitted, and there's `no_channel` only if none is.
+- A move from a permitted channel is advised exactly when the gain exceeds the margin, and any move is to the best-scoring permitted channel.
+- The list of neighbors that's scored has each competing network exactly once, at its strongest signal.
+
+It's also proved that a bar in memory lasts until the time it's given, that a later report never shortens it, and that `barred` is only the answer once the call that saves the bar has succeeded.
+
+Only tested: each channel's center frequency, the arithmetic of scores, the `reason` and `sources`, reading and writing JSON, handing the current bars to each scan, and that bars survive restarts, power cuts, a full disk and a change of date. Ranges in requests and in the table are checked as they're read.
