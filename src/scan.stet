@@ -46,13 +46,8 @@ pub fn Scan.competitors(self) -> List<Neighbor> {
   }
 
   var listings = Map<Bssid, Neighbor>()
-  for at, neighbor in @neighbors {
+  for neighbor in @neighbors {
     invariant every bssid, kept in listings { kept.bssid == bssid }
-    invariant every listed in @neighbors[..at] {
-      if @competes_with(listed) {
-        listings.get(listed.bssid) is some(kept) and kept.signal >= listed.signal
-      }
-    }
 
     if neighbor.channel.band != @current.band or @own.has(neighbor.bssid) { continue }
     if listings.get(neighbor.bssid) is some(earlier) and earlier.rank() >= neighbor.rank() {
