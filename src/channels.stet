@@ -2,7 +2,7 @@
 import bytes { Bytes }
 import json { Json }
 
-// A channel is centered 5 MHz above `base_mhz` for each of its number.
+// Channel n is centered at `base_mhz` + 5n, apart from the two exceptions in `center_mhz`.
 pub table Band | label: Str | base_mhz: Int {
   ghz_2_4      | "2.4"      | 2407
   ghz_5        | "5"        | 5000
