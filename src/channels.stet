@@ -51,14 +51,30 @@ table center_mhz(band: Band, number: u16) -> Int {
 fn Channel.low_mhz(self) -> Int { center_mhz(@band, @number) - @width / 2 }
 fn Channel.high_mhz(self) -> Int { center_mhz(@band, @number) + @width / 2 }
 
+// The center that IEEE 802.11 gives a channel, counted from the first channel of its band. It's
+// kept apart from `center_mhz` and `base_mhz`, so that a slip in those can't change the claims too.
+spec fn Channel.standard_center(self) -> Int {
+  match @band {
+    :ghz_2_4 => if @number == 14 { 2484 } else { 2412 + 5 * (@number - 1) }
+    :ghz_5 => 5160 + 5 * (@number - 32)
+    :ghz_6 => if @number == 2 { 5935 } else { 5955 + 5 * (@number - 1) }
+  }
+}
+
 // Whether the channel takes in the 1 MHz that begins at `mhz`.
 pub spec fn Channel.covers(self, mhz: Int) -> Bool {
-  2 * center_mhz(@band, @number) - @width <= 2 * mhz < 2 * center_mhz(@band, @number) + @width
+  2 * @standard_center() - @width <= 2 * mhz < 2 * @standard_center() + @width
 }
 
 // Channels that only touch at an edge share nothing.
 pub fn Channel.shared_mhz(self, other: Channel) -> Int {
   claim 0 <= result <= min(@width, other.width)
+
+  // It's the length of the stretch that both cover.
+  spec lowest = max(@standard_center() - @width / 2, other.standard_center() - other.width / 2)
+  claim every mhz: Int {
+    (@covers(mhz) and other.covers(mhz)) == (lowest <= mhz < lowest + result)
+  }
 
   max(min(@high_mhz(), other.high_mhz()) - max(@low_mhz(), other.low_mhz()), 0)
 }
@@ -69,6 +85,11 @@ pub fn Channel.overlaps(self, other: Channel) -> Bool {
   spec lowest = max(@low_mhz(), other.low_mhz())
   prove if @shared_mhz(other) > 0 { @covers(lowest) and other.covers(lowest) }
   @shared_mhz(other) > 0
+}
+
+// This is why a radio can ignore the neighbors in other bands.
+pub proof fn bands_never_overlap(a: Channel, b: Channel) {
+  claim if a.overlaps(b) { a.band == b.band }
 }
 
 pub Channel is Bytes
