@@ -1,7 +1,7 @@
 // Scores a channel by how much of it the neighbors would leave free.
 import ./bssid { Bssid }
 import ./channels { Channel }
-import ./scan { Neighbor }
+import ./scan { Neighbor, has_no_repeats }
 
 const noise_floor_dbm = -95
 const full_strength_dbm = -45
@@ -14,9 +14,23 @@ pub data Source { bssid: Bssid, channel: Channel, load: Int }
 // `sources` are the neighbors with the heaviest loads, heaviest first.
 pub data Rating { channel: Channel, score: Int, sources: List<Source> }
 
+// README.md's formula for a load. It has its own numbers, so that it checks the constants too.
+spec fn stated_load(neighbor: Neighbor, channel: Channel) -> Int {
+  strength_in_50ths = min(max(neighbor.signal + 95, 0), 50)
+  (
+    1000 * strength_in_50ths * max(neighbor.busy, 2) * channel.shared_mhz(neighbor.channel)
+  ).ceil_div(50 * 100 * min(channel.width, neighbor.channel.width))
+}
+
+// README.md's formula for a score.
+pub spec fn stated_score(channel: Channel, competitors: [Neighbor]) -> Int {
+  channel.width * 1000 * 1000 / (1000 + competitors.sum(neighbor => stated_load(neighbor, channel)))
+}
+
 // How much a neighbor gets in the way, in thousandths of the air time.
 fn load(neighbor: Neighbor, channel: Channel) -> Int {
   claim 0 <= result <= full_load
+  claim result == stated_load(neighbor, channel)
 
   // Any overlap counts, however small, unless the neighbor is lost in the noise.
   claim (result > 0) == (neighbor.channel.overlaps(channel) and neighbor.signal > noise_floor_dbm)
@@ -34,12 +48,52 @@ fn load(neighbor: Neighbor, channel: Channel) -> Int {
 // The radio's share of the channel, in kHz, if it takes turns with its competitors.
 pub fn score(channel: Channel, competitors: [Neighbor]) -> Int {
   claim 0 <= result <= channel.width * 1000
+  claim result == stated_score(channel, competitors)
 
   total_load = competitors.sum(neighbor => load(neighbor, channel))
   channel.width * 1000 * full_load / (full_load + total_load)
 }
 
+spec fn Source.stands_for(self, neighbor: Neighbor, channel: Channel) -> Bool {
+  @bssid == neighbor.bssid
+    and @channel == neighbor.channel
+    and @load == stated_load(neighbor, channel)
+}
+
+spec fn Source.may_precede(self, bssid: Bssid, load: Int) -> Bool {
+  @load > load or (@load == load and @bssid <= bssid)
+}
+
 fn main_sources(channel: Channel, competitors: [Neighbor]) -> List<Source> {
+  // Each source is a competitor that interferes, with its real load.
+  claim every source in result {
+    source.load > 0 and any neighbor in competitors { source.stands_for(neighbor, channel) }
+  }
+
+  // The heaviest comes first, and a tie goes by address.
+  claim result.size <= 3
+  claim every i, a in result {
+    every j, b in result {
+      if i < j { a.may_precede(b.bssid, b.load) }
+    }
+  }
+
+  // A competitor that interferes is left out only for three that come before it.
+  claim every neighbor in competitors {
+    stated_load(neighbor, channel) == 0
+      or (any source in result { source.stands_for(neighbor, channel) })
+      or (result.size == 3 and every source in result {
+        source.may_precede(neighbor.bssid, stated_load(neighbor, channel))
+      })
+  }
+
+  // No network is named twice.
+  claim if has_no_repeats(competitors) {
+    every i, a in result {
+      every j, b in result { i == j or a.bssid != b.bssid }
+    }
+  }
+
   var sources = competitors
     .map(neighbor => Source {
       bssid: neighbor.bssid,
@@ -54,6 +108,7 @@ fn main_sources(channel: Channel, competitors: [Neighbor]) -> List<Source> {
 
 pub fn rate(channel: Channel, competitors: [Neighbor]) -> Rating {
   claim result.channel == channel and result.score == score(channel, competitors)
+  claim result.sources == main_sources(channel, competitors)
 
   Rating {
     channel,

@@ -28,12 +28,16 @@ pub spec fn Scan.competes_with(self, neighbor: Neighbor) -> Bool {
 // the scan doesn't matter.
 fn Neighbor.rank(self) -> (i8, Int, Int, u16) { (@signal, @busy, @channel.width, @channel.number) }
 
+pub spec fn has_no_repeats(neighbors: [Neighbor]) -> Bool {
+  every i, a in neighbors {
+    every j, b in neighbors { i == j or a.bssid != b.bssid }
+  }
+}
+
 // Returns one listing for each network that competes with the radio.
 pub fn Scan.competitors(self) -> List<Neighbor> {
   // No network counts twice.
-  claim every i, a in result {
-    every j, b in result { i == j or a.bssid != b.bssid }
-  }
+  claim has_no_repeats(result)
 
   // Nothing is made up, and every competitor counts, at the strongest that it was heard.
   claim every counted in result { @neighbors.has(counted) and @competes_with(counted) }
