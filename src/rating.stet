@@ -1,7 +1,7 @@
 // Scores a channel by how much of it the neighbors would leave free.
 import ./bssid { Bssid }
 import ./channels { Channel }
-import ./scan { Neighbor, has_no_repeats }
+import ./scan { Neighbor, Scan, has_no_repeats, same_listings_same_competitors }
 
 const noise_floor_dbm = -95
 const full_strength_dbm = -45
@@ -115,4 +115,27 @@ pub fn rate(channel: Channel, competitors: [Neighbor]) -> Rating {
     score: score(channel, competitors),
     sources: main_sources(channel, competitors),
   }
+}
+
+// Listing a neighbor again, or in another place, changes no channel's score or sources.
+pub proof fn repeats_change_no_rating(a: Scan, b: Scan, channel: Channel) {
+  require a.hears_same_as(b)
+  claim score(channel, a.competitors()) == score(channel, b.competitors())
+  claim rate(channel, a.competitors()) == rate(channel, b.competitors())
+
+  same_listings_same_competitors(a, b)
+  order_changes_no_sources(channel, a.competitors(), b.competitors())
+}
+
+proof fn order_changes_no_sources(channel: Channel, a: [Neighbor], b: [Neighbor]) {
+  require is_permutation(a, b), has_no_repeats(a), has_no_repeats(b)
+  claim main_sources(channel, a) == main_sources(channel, b)
+
+  spec x = main_sources(channel, a)
+  spec y = main_sources(channel, b)
+  permutation_has_same_items(a, b)
+  prove (x.size > 0) == (y.size > 0)
+  prove x.get(0) == y.get(0)
+  prove x.get(1) == y.get(1)
+  prove x.get(2) == y.get(2)
 }

@@ -28,6 +28,23 @@ pub spec fn Scan.competes_with(self, neighbor: Neighbor) -> Bool {
 // the scan doesn't matter.
 fn Neighbor.rank(self) -> (i8, Int, Int, u16) { (@signal, @busy, @channel.width, @channel.number) }
 
+// Stronger, then busier, then wider, then higher numbered.
+spec fn Neighbor.outranks(self, other: Neighbor) -> Bool {
+  if @signal != other.signal { return @signal > other.signal }
+  if @busy != other.busy { return @busy > other.busy }
+  if @channel.width != other.channel.width { return @channel.width > other.channel.width }
+  @channel.number > other.channel.number
+}
+
+// Whether two scans differ only in the order of their listings, and in how often each is repeated.
+pub spec fn Scan.hears_same_as(self, other: Scan) -> Bool {
+  @current == other.current
+    and @max_width == other.max_width
+    and @own == other.own
+    and (every listed in @neighbors { other.neighbors.has(listed) })
+    and (every listed in other.neighbors { @neighbors.has(listed) })
+}
+
 pub spec fn has_no_repeats(neighbors: [Neighbor]) -> Bool {
   every i, a in neighbors {
     every j, b in neighbors { i == j or a.bssid != b.bssid }
@@ -49,6 +66,15 @@ pub fn Scan.competitors(self) -> List<Neighbor> {
     }
   }
 
+  // Of a network's listings, the one that counts outranks all the others.
+  claim every counted in result {
+    every listed in @neighbors {
+      if @competes_with(listed) and listed.bssid == counted.bssid {
+        counted == listed or counted.outranks(listed)
+      }
+    }
+  }
+
   var listings = Map<Bssid, Neighbor>()
   for neighbor in @neighbors {
     invariant every bssid, kept in listings { kept.bssid == bssid }
@@ -62,4 +88,30 @@ pub fn Scan.competitors(self) -> List<Neighbor> {
   }
 
   listings.values()
+}
+
+pub proof fn same_listings_same_competitors(a: Scan, b: Scan) {
+  require a.hears_same_as(b)
+  claim is_permutation(a.competitors(), b.competitors())
+
+  counted_in_both(a, b)
+  counted_in_both(b, a)
+  prove every x in a.competitors() + b.competitors() {
+    a.competitors().count_of(x) == b.competitors().count_of(x)
+  } by {
+    counted_once(a.competitors(), x)
+    counted_once(b.competitors(), x)
+  }
+}
+
+proof fn counted_in_both(a: Scan, b: Scan) {
+  require a.hears_same_as(b)
+  claim every counted in a.competitors() { b.competitors().has(counted) }
+}
+
+proof fn counted_once(neighbors: [Neighbor], neighbor: Neighbor) {
+  require has_no_repeats(neighbors)
+  claim neighbors.count_of(neighbor) == Int(neighbors.has(neighbor))
+
+  if neighbors.size > 0 { counted_once(neighbors[..neighbors.size - 1], neighbor) }
 }
