@@ -1,6 +1,6 @@
 // Decides whether a radio should stay or move.
 import ./channels { Channel }
-import ./rating { Rating, rate, score }
+import ./rating { Rating, rate, repeats_change_no_rating, score }
 import ./region { Region }
 import ./scan { Scan }
 
@@ -50,6 +50,15 @@ spec fn gain_exceeds_margin(scan: Scan, target: Channel, margin: Int) -> Bool {
   100 * score(target, scan.competitors()) > (100 + margin) * score(scan.current, scan.competitors())
 }
 
+spec fn is_true(reason: Reason, scan: Scan, region: Region, barred: [Channel]) -> Bool {
+  has_radar = any bar in barred { scan.current.overlaps(bar) }
+  match reason {
+    :radar => has_radar
+    :not_in_table => not has_radar and not region.lists(scan.current)
+    :gain => not has_radar and region.lists(scan.current)
+  }
+}
+
 pub fn advise(scan: Scan, region: Region, barred: [Channel], margin: Margin) -> Advice {
   // Not one MHz of a recommended channel is barred.
   claim if result.recommended() is some(channel) {
@@ -83,6 +92,27 @@ pub fn advise(scan: Scan, region: Region, barred: [Channel], margin: Margin) -> 
     }
   }
 
+  // Of the best channels, the move is to the one that comes first in the table.
+  claim if result is :move(move) {
+    choices = region.channels()
+    every at, other in choices {
+      if is_permitted(other, scan, region, barred)
+          and score(other, scan.competitors()) == move.target.score {
+        choices[..at + 1].has(move.target.channel)
+      }
+    }
+  }
+
+  // The scores and sources are those of this scan's competitors, and the reason is the true one.
+  spec rated = rate(scan.current, scan.competitors())
+  claim match result {
+    :stay(stay) => stay.current == rated
+    :move(move) => move.current == rated
+      and move.target == rate(move.target.channel, scan.competitors())
+      and is_true(move.reason, scan, region, barred)
+    :no_channel(stop) => stop.current == rated and is_true(stop.reason, scan, region, barred)
+  }
+
   competitors = scan.competitors()
   current = rate(scan.current, competitors)
   permitted = permitted_channels(scan, region, barred)
@@ -101,4 +131,23 @@ pub fn advise(scan: Scan, region: Region, barred: [Channel], margin: Margin) -> 
   gain = target.score - current.score
   if reason is :gain and 100 * gain <= margin * current.score { return :stay(Stay { current }) }
   :move(Move { reason, current, target })
+}
+
+// Listing a neighbor again, or in another place, changes nothing in the advice.
+pub proof fn repeats_change_no_advice(
+  a: Scan,
+  b: Scan,
+  region: Region,
+  barred: [Channel],
+  margin: Margin,
+) {
+  require a.hears_same_as(b)
+  claim advise(a, region, barred, margin) == advise(b, region, barred, margin)
+
+  prove every channel: Channel {
+    rate(channel, a.competitors()) == rate(channel, b.competitors())
+      and score(channel, a.competitors()) == score(channel, b.competitors())
+  } by {
+    repeats_change_no_rating(a, b, channel)
+  }
 }

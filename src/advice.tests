@@ -1,6 +1,6 @@
 import json
 import ./channels { Width }
-import ./helpers { eu_table, ghz_2_4, ghz_5, neighbor }
+import ./helpers { eu_table, ghz_2_4, ghz_5, ghz_6, neighbor }
 import ./scan { Neighbor }
 
 type Outcome = stay | move(Reason, Channel) | no_channel(Reason)
@@ -74,6 +74,34 @@ test "a channel that isn't in the table is left, for no gain" {
 test "a radio isn't told to stay when everything is barred" {
   barred = [ghz_5(50, 160), ghz_5(114, 160), ghz_5(138, 80)]
   expect outcome(ghz_5(52), barred: barred) == :no_channel(:radar)
+}
+
+test "a channel that's barred and isn't in the table is left for radar" {
+  expect outcome(ghz_5(144)) == :move(:not_in_table, ghz_5(42, 80))
+  expect outcome(ghz_5(144), barred: [ghz_5(144)]) == :move(:radar, ghz_5(42, 80))
+
+  the_table = [ghz_5(50, 160), ghz_5(114, 160), ghz_5(134, 40), ghz_5(140)]
+  expect outcome(ghz_5(144), barred: the_table) == :no_channel(:not_in_table)
+  expect outcome(ghz_5(144), barred: the_table + [ghz_5(144)]) == :no_channel(:radar)
+}
+
+test "a radio at 6 GHz widens up to 320 MHz, and steers around neighbors and bars" {
+  expect outcome(ghz_6(5), max_width: 160) == :move(:gain, ghz_6(15, 160))
+  expect outcome(ghz_6(5), max_width: 320) == :move(:gain, ghz_6(31, 320))
+  expect outcome(ghz_6(31, 320), [neighbor(1, ghz_6(29))], max_width: 320)
+    == :move(:gain, ghz_6(63, 320))
+
+  // Channel 33 is in both of the channels of 320 MHz.
+  expect outcome(ghz_6(31, 320), barred: [ghz_6(33)], max_width: 320)
+    == :move(:radar, ghz_6(15, 160))
+}
+
+test "the same number in another band is neither a bar nor a neighbor" {
+  expect outcome(ghz_6(53), [neighbor(1, ghz_5(53))], [ghz_5(53)], max_width: 20) == :stay
+}
+
+test "a radio isn't sent to another band when its own is barred" {
+  expect outcome(ghz_6(5), barred: [ghz_6(31, 320), ghz_6(63, 320)]) == :no_channel(:radar)
 }
 
 test "neither a scan's order nor its repeats change the advice" (
