@@ -30,3 +30,21 @@ pub fn Bars.barred_at(self, now: MonotonicTime) -> List<Channel> {
 
   @ends.filter_map((channel, end) => if now < end { channel } else { none })
 }
+
+// Bars this channel and no other, from now for the whole of `duration`.
+pub fn bar_from_now(channel: Channel, duration: Duration) {
+  claim LiveBars.bar called
+  claim before LiveBars.bar(barred, until) {
+    barred == channel and last Clock.monotonic returned now and until == now + duration
+  }
+
+  LiveBars.bar(channel, Clock.monotonic() + duration)
+}
+
+pub fn barred_now() -> List<Channel> {
+  claim last Clock.monotonic returned now
+    and last LiveBars.barred_at(now) returned barred
+    and barred == result
+
+  LiveBars.barred_at(Clock.monotonic())
+}

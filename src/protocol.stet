@@ -27,6 +27,15 @@ pub type Answer =
 
 pub Answer is Json { tag = :member("type") }
 
+pub spec fn Answer.advice(self) -> Advice? {
+  match self {
+    :stay(stay) => Advice.stay(stay)
+    :move(move) => Advice.move(move)
+    :no_channel(no_channel) => Advice.no_channel(no_channel)
+    :barred(_) | :not_saved | :invalid(_) => none
+  }
+}
+
 pub fn Answer.of(take advice: Advice) -> Answer {
   match take advice {
     :stay(stay) => :stay(stay)

@@ -2,11 +2,12 @@
 import net
 import tasks
 import ./advice { Margin, advise }
-import ./bars { LiveBars }
+import ./bars
 import ./channels { Channel }
 import ./protocol { Answer, Bar, Problem }
 import ./region { Region }
 import ./saved_bars
+import ./scan { Scan }
 
 const max_open_requests = 64
 
@@ -33,6 +34,18 @@ fn next_datagram(socket: net.Socket) -> tasks.Next<Datagram> {
 }
 
 fn reply_to(socket: net.Socket, policy: Policy, datagram: Datagram) {
+  // What's sent is the answer to this datagram, under its id, and it goes to the sender.
+  claim before Udp.reply(_, to, bytes) {
+    to == datagram.sender
+      and protocol.request_id(datagram.bytes) is some(id)
+      and any answer(by, asked) returned given {
+        by == policy and asked == datagram.bytes and bytes == protocol.write_reply(id, given).bytes
+      }
+  }
+
+  // A request gets one reply, and anything else gets none.
+  claim Udp.reply.calls.size == if protocol.request_id(datagram.bytes) is none { 0 } else { 1 }
+
   id = protocol.request_id(datagram.bytes) else return
   reply = protocol.write_reply(id, answer(policy, datagram.bytes))
 
@@ -40,13 +53,27 @@ fn reply_to(socket: net.Socket, policy: Policy, datagram: Datagram) {
   _ = Udp.reply(socket, datagram.sender, reply)
 }
 
+// Whether `given` is the advice for a scan, by the bars that were in force as it was answered.
+spec fn is_advice(given: Answer, scan: Scan, policy: Policy) -> Bool {
+  last bars.barred_now returned barred
+    and given.advice() == advise(scan, policy.region, barred, policy.margin)
+}
+
 fn answer(policy: Policy, datagram: [u8]) -> Answer {
+  claim if protocol.read_request(datagram) returns request {
+    match request {
+      :scan(scan) => is_advice(result, scan, policy) and bars.bar_from_now never called
+      :radar(report) => any bar_channel(channel, region) returned given {
+        channel == report.channel and region == policy.region and given == result
+      }
+    }
+  } else {
+    result is :invalid(_) and bars.bar_from_now never called
+  }
+
   request = protocol.read_request(datagram) catch e { return :invalid(Problem { message: "{e}" }) }
   match request {
-    :scan(scan) => {
-      barred = LiveBars.barred_at(Clock.monotonic())
-      Answer.of(advise(scan, policy.region, barred, policy.margin))
-    }
+    :scan(scan) => Answer.of(advise(scan, policy.region, bars.barred_now(), policy.margin))
     :radar(report) => bar_channel(report.channel, policy.region)
   }
 }
@@ -55,7 +82,23 @@ fn bar_channel(channel: Channel, region: Region) -> Answer {
   // A report is acknowledged only once its bar is on disk.
   claim if result is :barred(_) { saved_bars.save(channel) returned _ }
 
-  LiveBars.bar(channel, Clock.monotonic() + region.bar_duration())
+  // The answer names this channel and the table's time, and only a failed save changes it.
+  claim match result {
+    :barred(bar) => bar.channel == channel and bar.minutes == region.bar_minutes
+    :not_saved => saved_bars.save(channel) failed _
+    else => false
+  }
+
+  // It bars this channel and no other, from now for the table's whole time.
+  claim bars.bar_from_now called
+  claim before bars.bar_from_now(barred, duration) {
+    barred == channel and duration.seconds() == 60 * region.bar_minutes
+  }
+
+  // The bar is in force before the wait for the disk.
+  claim before saved_bars.save(_) { bars.bar_from_now(channel) returned _ }
+
+  bars.bar_from_now(channel, region.bar_duration())
   Log.line("radar on {channel}")
   saved_bars.save(channel) catch e {
     Log.line("couldn't save the bar on {channel}: {e}")
