@@ -6,7 +6,7 @@ import tasks
 import server/rules
 import server/saved_state
 import server/store
-import ./bars { LiveBars }
+import ./bars
 import ./channels { Channel }
 
 const reconcile_interval = 1m
@@ -24,32 +24,72 @@ pub State is saved_state.Stored {
 
 fn key(channel: Channel) -> (Text, Int, Int) { (channel.band.name, channel.number, channel.width) }
 
+// Saving or removing one channel's bar never touches another's.
+pub proof fn keys_are_distinct(a: Channel, b: Channel) { claim (key(a) == key(b)) == (a == b) }
+
 fn State.save(edit self, channel: Channel) {
+  claim @bars.differs_only_at(old @bars, key(channel))
+
+  // The row is this channel's, and can be told from the one that it renews.
+  claim @bars.row(key(channel)) is some(saved)
+    and saved.channel == channel
+    and saved.saves > ((old @bars).row(key(channel))?.saves else 0)
+
   saves = (@bars.get(key(channel))?.saves else 0) + 1
   @bars.put(key(channel), SavedBar { channel, saves })
 }
 
 fn State.remove_unless_renewed(edit self, ended: SavedBar) {
+  claim @bars.differs_only_at(old @bars, key(ended.channel))
+
+  spec earlier = (old @bars).row(key(ended.channel))
+  claim @bars.row(key(ended.channel)) == if earlier?.saves == ended.saves { none } else { earlier }
+
   if @bars.get(key(ended.channel))?.saves == ended.saves { @bars.remove(key(ended.channel)) }
 }
 
 // Returns once the bar is on disk. Put it in LiveBars first, or `reconcile` could remove it.
 pub fn save(channel: Channel) {
+  claim before State.save(_, saved) { saved == channel }
+  claim if succeeds {
+    State.save(_, channel) returned _ and saved_state.Database.change returned _
+  }
+
   database.change(rules.no_caller(), (state, _) => state.save(channel))
+}
+
+fn on_disk() -> List<SavedBar> {
+  claim any saved_state.Database<State>.state returned state {
+    every channel: Channel {
+      if state.bars.row(key(channel)) is some(saved) { result.has(saved) }
+    }
+  }
+
+  database.state().bars.all().values()
 }
 
 // Bars each saved channel for `duration` from now.
 pub fn restore(duration: Duration) {
-  until = Clock.monotonic() + duration
-  for saved in database.state().bars.all().values() { LiveBars.bar(saved.channel, until) }
+  claim last on_disk returned saved
+    and every bar in saved { bars.bar_from_now(bar.channel, duration) called }
+
+  for saved in on_disk() { bars.bar_from_now(saved.channel, duration) }
 }
 
 // Removes the bars that have ended, and saves any that couldn't be saved when they were reported.
 fn reconcile() {
   // The disk is read first, so that a bar that's just been saved isn't taken for one that has
   // ended.
-  saved = database.state().bars.all().values()
-  barred = LiveBars.barred_at(Clock.monotonic())
+  claim before on_disk { bars.barred_now never called }
+
+  // A row is only removed as it was read, and if its bar was then found to have ended.
+  claim before State.remove_unless_renewed(_, ended) {
+    (any on_disk returned saved { saved.has(ended) })
+      and (any bars.barred_now returned barred { not barred.has(ended.channel) })
+  }
+
+  saved = on_disk()
+  barred = bars.barred_now()
   for channel in barred {
     if not saved.any(bar => bar.channel == channel) { save(channel) }
   }
