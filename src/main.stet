@@ -22,6 +22,29 @@ data Options is cli.Cli {
   margin: Margin = 20,  // the gain, in percent, that a move has to exceed
 }
 
+// Every request is answered by the operator's table and margin.
+claim before server.answer(policy, _) {
+  any cli.read<Options> returned options { policy.margin == options.margin }
+    and any settings.json_file<Region> returned region { policy.region == region }
+}
+
+// None is answered until the saved bars are back, each for the table's whole time.
+claim before server.answer(policy, _) {
+  any saved_bars.restore(duration) returned _ {
+    duration.seconds() == 60 * policy.region.bar_minutes
+  }
+}
+
+// All requests share one set of bars.
+claim before Bars.new { Bars.new never called }
+
+// There's no way around the functions whose claims cover replies and bars.
+claim never uses network except [net.listen_udp, Udp.receive, server.reply_to]
+claim never uses Udp.reply except [server.reply_to]
+claim never uses LiveBars.bar except [bars.bar_from_now]
+claim never uses saved_state.Database.change except [saved_bars.save, saved_bars.reconcile]
+claim never uses bars.bar_from_now except [server.bar_channel, saved_bars.restore]
+
 // Returns true if it was told to stop, and false if the socket failed.
 fn run(address: net.Address, policy: Policy) -> Bool {
   saved_bars.restore(policy.region.bar_duration())
