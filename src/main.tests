@@ -11,22 +11,14 @@ import ./scan { Neighbor }
 
 with scenarios
 
-fn with_server(margin: Str = "20", scenario: fn()) {
-  scenarios.run(
-    main,
-    settings: [
-      "--listen",
-      "127.0.0.1:8090",
-      "--region",
-      "region.json",
-      "--data",
-      "data",
-      "--margin",
-      margin,
-    ],
-    files: [("region.json", eu_table)],
-    scenario,
-  )
+fn with_server(flags: [Text] = [], region: [u8] = eu_table, scenario: fn()) {
+  required: List<Text> = ["--listen", "127.0.0.1:8090", "--region", "region.json", "--data", "data"]
+  scenarios.run(main, settings: required + flags, files: [("region.json", region)], scenario)
+}
+
+// The sample table, with another time for its bars.
+fn table_barring_for(minutes: Int) -> Text {
+  eu_table.utf8_lossy().replace(`"bar_minutes": 30`, `"bar_minutes": ` + "{minutes}")
 }
 
 // Sends a datagram from the named access point, and returns the reply, which is empty if none came.
@@ -78,9 +70,64 @@ test "a move comes with its reason, its width and the sources of interference" {
   })
 }
 
+test "a radio at 6 GHz is told to move to 320 MHz, and then to stay" {
+  scan = `"max_width":320,"neighbors":[`
+    + `{"bssid":"02:00:00:00:00:aa","channel":{"band":"6","number":7,"width":80},"signal":-70,"busy":50}`
+    + `],"current":`
+  narrow = `{"band":"6","number":5,"width":20}`
+  wide = `{"band":"6","number":63,"width":320}`
+  with_server(() => {
+    expect ask("scan", scan + narrow, "hall")
+      == `{"type":"move","id":1,"reason":"gain","current":{"channel":`
+        + narrow
+        + `,"score":16000,"sources":[`
+        + `{"bssid":"02:00:00:00:00:aa","channel":{"band":"6","number":7,"width":80},"load":250}]},`
+        + `"target":{"channel":`
+        + wide
+        + `,"score":320000,"sources":[]}}`
+    expect ask("scan", scan + wide, "hall")
+      == `{"type":"stay","id":1,"current":{"channel":` + wide + `,"score":320000,"sources":[]}}`
+  })
+}
+
+test "no_channel comes with its reason and the current channel's rating" {
+  region = `{"bar_minutes":30,"choices":[{"band":"5","width":20,"numbers":[52]}]}`
+  channel = `{"band":"5","number":56,"width":20}`
+  scan = `"max_width":20,"current":`
+    + channel
+    + `,"neighbors":[`
+    + `{"bssid":"02:00:00:00:00:aa","channel":`
+    + channel
+    + `,"signal":-45,"busy":25}]`
+  current = `"current":{"channel":`
+    + channel
+    + `,"score":16000,"sources":[`
+    + `{"bssid":"02:00:00:00:00:aa","channel":`
+    + channel
+    + `,"load":250}]}}`
+  with_server(region: region, () => {
+    expect report_radar(ghz_5(52)) == "barred"
+    expect ask("scan", scan, "hall")
+      == `{"type":"no_channel","id":1,"reason":"not_in_table",` + current
+
+    // Now it's both barred and not in the table.
+    expect report_radar(ghz_5(56)) == "barred"
+    expect ask("scan", scan, "hall") == `{"type":"no_channel","id":1,"reason":"radar",` + current
+  })
+}
+
+test "the margin is 20% by default" {
+  with_server(() => {
+    // A clear channel scores 20,000. That's 19.9% more than 16,680, and 20.005% more than 16,666.
+    heard = neighbor(1, ghz_2_4(6), busy: 19)
+    expect advice_for(ghz_2_4(6), [heard, neighbor(2, ghz_2_4(6), signal: -86, busy: 5)]) == "stay"
+    expect advice_for(ghz_2_4(6), [neighbor(1, ghz_2_4(6), busy: 20)]) == "move 1/20"
+  })
+}
+
 test "--margin sets the gain that a move has to exceed" {
   (margin, expected) = each(("24", "move 1/20"), ("25", "stay"))
-  with_server(margin, () => {
+  with_server(["--margin", margin], () => {
     expect advice_for(ghz_2_4(6), [neighbor(1, ghz_2_4(6), busy: 25)]) == expected
   })
 }
@@ -95,6 +142,45 @@ test "one access point's radar bars a channel for the others, for the table's ti
     wait(29m + 50s)
     expect advice_for(ghz_5(58, 80)) == "move 42/80"
     wait(10s)
+    expect advice_for(ghz_5(58, 80)) == "stay"
+  })
+}
+
+test "the table sets how long a bar lasts, after a report and after a restart" {
+  minutes = each(1, 45)
+  restarts = each(false, true)
+  with_server(region: table_barring_for(minutes), () => {
+    reply = ask("radar", `"channel":` + json.encode(ghz_5(64)), "attic")
+    expect json.parse(reply).at("minutes").int() == minutes
+    if restarts {
+      wait(30s)
+      kill()
+      start([])
+    }
+
+    wait(1m * minutes - 2s)
+    expect advice_for(ghz_5(58, 80)) == "move 42/80"
+    wait(2s)
+    expect advice_for(ghz_5(58, 80)) == "stay"
+  })
+}
+
+test "the longest time that a table can give doesn't wrap around" {
+  with_server(region: table_barring_for(4_294_967_295), () => {
+    expect report_radar(ghz_5(64)) == "barred"
+    wait(1000 * 24h)
+    expect advice_for(ghz_5(58, 80)) == "move 42/80"
+  })
+}
+
+test "a second report starts the bar's time again" {
+  with_server(region: table_barring_for(3), () => {
+    expect report_radar(ghz_5(64)) == "barred"
+    wait(2m)
+    expect report_radar(ghz_5(64)) == "barred"
+    wait(2m + 58s)
+    expect advice_for(ghz_5(58, 80)) == "move 42/80"
+    wait(2s)
     expect advice_for(ghz_5(58, 80)) == "stay"
   })
 }
@@ -202,10 +288,14 @@ test "a scan that's out of range or misspelled is refused" {
   })
 }
 
-test "a radar report is acknowledged" {
+test "a radar report is acknowledged, or is told that it isn't saved" {
   with_server(() => {
     expect send(`{"type":"radar","id":7,"channel":{"band":"5","number":58,"width":80}}`)
       == `{"type":"barred","id":7,"channel":{"band":"5","number":58,"width":80},"minutes":30}`
+
+    set_disk_fault(:full)
+    expect send(`{"type":"radar","id":-8,"channel":{"band":"5","number":52,"width":20}}`)
+      == `{"type":"not_saved","id":-8}`
   })
 }
 
@@ -223,6 +313,8 @@ test "a datagram that isn't a request gets no reply" {
     expect send(`{"type":"radar","id":7,"chan`) == ""
     expect send(`{"type":"radar","channel":{"band":"5","number":52,"width":20}}`) == ""
     expect send(send(`{"type":"radar","id":7}`)) == ""
+    expect send(`{"type":"radar","id":7,"id":8,"channel":{"band":"5","number":52,"width":20}}`)
+      == ""
   })
 }
 
