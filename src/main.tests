@@ -3,9 +3,9 @@ import json
 import tasks
 import server/scenarios {
   checkpoint, kill, move_clock, power_loss, set_disk_fault, send_sigterm, start, wait, write_file,
-  udp_connect_to, write_bytes,
+  stored_rows, udp_connect_to, write_bytes,
 }
-import ./channels { Channel }
+import ./channels { Channel, Width }
 import ./helpers { eu_table, ghz_2_4, ghz_5, neighbor }
 import ./scan { Neighbor }
 
@@ -217,6 +217,35 @@ test "a restart doesn't bring back a bar that has ended" {
   })
 }
 
+// Reports bars of a minute, and returns while the first is being removed from disk, in the server's
+// pass at two minutes. The others have been found to have ended, and are still to be removed.
+fn start_removing(channels: [Channel]) {
+  started = checkpoint()
+  for channel in channels { expect report_radar(channel) == "barred" }
+  wait(1m + 30s)
+  set_disk_fault(:slow(300ms))
+  wait(2m + 100ms - 1ms * (checkpoint().at - started.at))
+  expect stored_rows("bars").size == channels.size - 1
+}
+
+test "a bar that's renewed while it's being removed from disk survives a restart" {
+  channels = [ghz_5(58, 80), ghz_5(106, 80), ghz_5(122, 80)]
+  renewed = each(0..3)
+  with_server(region: table_barring_for(1), () => {
+    start_removing(channels)
+    simulate(only: [], () => { expect report_radar(channels[renewed]) == "barred" })
+
+    // The removals end, and the power fails before the next pass could save the bar again.
+    wait(5s)
+    set_disk_fault(:ok)
+    power_loss()
+    start([])
+    for at, channel in channels {
+      expect advice_for(channel) == if at == renewed { "move 42/80" } else { "stay" }
+    }
+  })
+}
+
 test "radar is heeded while the disk is full, and saved once there's room" {
   with_server(() => {
     set_disk_fault(:full)
@@ -226,6 +255,32 @@ test "radar is heeded while the disk is full, and saved once there's room" {
     set_disk_fault(:ok)
     wait(2m)
     power_loss()
+    start([])
+    expect advice_for(ghz_5(58, 80)) == "move 42/80"
+  })
+}
+
+test "a bar is saved after a long outage of the disk, and is heeded all through it" {
+  fault = each(scenarios.DiskFault.full, :error)
+  with_server(() => {
+    set_disk_fault(fault)
+    expect report_radar(ghz_5(64)) == "not_saved"
+    wait(3m)
+    expect advice_for(ghz_5(58, 80)) == "move 42/80"
+
+    set_disk_fault(:ok)
+    wait(1m + 1s)
+    power_loss()
+    start([])
+    expect advice_for(ghz_5(58, 80)) == "move 42/80"
+  })
+}
+
+test "a restart on a full disk still brings back the bars" {
+  with_server(() => {
+    expect report_radar(ghz_5(64)) == "barred"
+    power_loss()
+    set_disk_fault(:full)
     start([])
     expect advice_for(ghz_5(58, 80)) == "move 42/80"
   })
@@ -266,6 +321,57 @@ test "access points that report at once each see their own bar, and none is lost
         and (advice.starts_with("move") or advice == "no_channel")
     )
     expect advice_for(ghz_5(36)) == "no_channel"
+  })
+}
+
+// Where radar is heard, and which channels of 20 MHz that takes in.
+table Radar | number: u16 | width: Width | takes_in: List<u16> {
+  low       | 52          | 20           | [52]
+  high      | 60          | 20           | [60]
+  between   | 58          | 20           | [56, 60]
+  wide      | 54          | 40           | [52, 56]
+  beside    | 48          | 20           | []
+}
+
+type Action = report(Radar) | pause | crash | power_cut | shutdown | set_date(forward: Bool)
+type Actions = List<Action> where it.size <= 12
+
+// A bar of three minutes is in force after one pause, and is gone from the disk after two.
+const pause = 130s
+
+test "the server agrees with a plain list of bars" (actions: Actions) {
+  choices: List<u16> = [52, 56, 60]
+  region = `{"bar_minutes":3,"choices":[{"band":"5","width":20,"numbers":[52,56,60]}]}`
+  with_server(region: region, () => {
+    var pauses_left = Map<Radar, Int>()
+    for action in actions {
+      match action {
+        :report(radar) => {
+          expect report_radar(ghz_5(radar.number, radar.width)) == "barred"
+          pauses_left[radar] = 2
+        }
+        :pause => {
+          wait(pause)
+          for _, edit left in pauses_left { left -= 1 }
+          pauses_left.retain((_, left) => left > 0)
+        }
+        :crash | :power_cut | :shutdown => {
+          if action is :crash { kill() }
+          if action is :power_cut { power_loss() }
+          start([])
+          for _, edit left in pauses_left { left = 2 }
+        }
+        :set_date(forward) => move_clock(if forward { 24h } else { -24h })
+      }
+
+      free = choices.filter(number => not pauses_left.any((radar, _) => radar.takes_in.has(number)))
+      for number in choices {
+        expect advice_for(ghz_5(number)) == match free.first() {
+          none => "no_channel"
+          some(first) => if free.has(number) { "stay" } else { "move {first}/20" }
+        }
+      }
+    }
   })
 }
 
