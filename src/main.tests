@@ -5,8 +5,8 @@ import server/scenarios {
   checkpoint, kill, move_clock, power_loss, set_disk_fault, send_sigterm, start, wait, write_file,
   stored_rows, udp_connect_to, write_bytes,
 }
-import ./channels { Channel, Width }
-import ./helpers { eu_table, ghz_2_4, ghz_5, neighbor }
+import ./channels { Band, Channel, Width, exists }
+import ./helpers { eu_table, ghz_2_4, ghz_5, ghz_6, neighbor }
 import ./scan { Neighbor }
 
 with scenarios
@@ -276,6 +276,28 @@ test "a bar is saved after a long outage of the disk, and is heeded all through 
   })
 }
 
+test "every channel there is can be barred on a full disk, and all are saved in one pass" {
+  every_channel = Band.all.flat_map(band => {
+    [20, 40, 80, 160, 320].flat_map(width => {
+      List
+        .filled_by(256, i => u16(i))
+        .filter(number => exists(band, number, width))
+        .map(number => Channel { band, number, width })
+    })
+  })
+
+  with_server(() => {
+    set_disk_fault(:full)
+    for channel in every_channel { expect report_radar(channel) == "not_saved" }
+    set_disk_fault(:ok)
+    wait(1m + 1s)
+    power_loss()
+    start([])
+    expect stored_rows("bars").size == every_channel.size
+    for current in [ghz_2_4(6), ghz_5(36), ghz_6(5)] { expect advice_for(current) == "no_channel" }
+  })
+}
+
 test "a restart on a full disk still brings back the bars" {
   with_server(() => {
     expect report_radar(ghz_5(64)) == "barred"
@@ -387,6 +409,7 @@ test "a scan that's out of range or misspelled is refused" {
       (`:aa`, ""),
       (`-50`, `-129`),
       (`100`, `101`),
+      (`100`, `-1`),
       (`,"busy":100`, ""),
     ] {
       expect type_of(ask("scan", scan.replace(good, bad), "hall")) == "invalid"

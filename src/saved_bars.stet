@@ -88,6 +88,15 @@ fn reconcile() {
       and (any bars.barred_now returned barred { not barred.has(ended.channel) })
   }
 
+  // Unless the disk fails, every bar that's in force ends up on it.
+  claim if succeeds {
+    last on_disk returned saved
+      and last bars.barred_now returned barred
+      and every channel in barred {
+        (any bar in saved { bar.channel == channel }) or save(channel) returned _
+      }
+  }
+
   saved = on_disk()
   barred = bars.barred_now()
   for channel in barred {

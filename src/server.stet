@@ -25,6 +25,9 @@ pub fn serve(socket: net.Socket, policy: Policy) {
 }
 
 fn next_datagram(socket: net.Socket) -> tasks.Next<Datagram> {
+  // A client that has gone away doesn't stop the server.
+  claim if result is :done { Udp.receive returned :closed | :canceled | :malformed }
+
   var bytes = List<u8>()
   match Udp.receive(socket, edit bytes, protocol.max_datagram_size) {
     :ok(_, sender) => :ok(Datagram { sender, bytes })
