@@ -24,7 +24,7 @@
 - Sources with the same load go in order of BSSID, and a neighbor with no load isn't one.
 - A channel of 40 MHz or more has to be at a standard center. One bad channel makes the whole request `invalid`, and so does a `max_width` below the current width.
 - Radar can be reported on any channel, even one that isn't in the table. Each report starts the bar's time again.
-- A restart starts each saved bar's time again, since a router can't tell how long it was off. A bar stays saved for up to a minute after it ends, or longer if the disk is failing.
+- A restart starts each saved bar's time again, since a router can't tell how long it was off. That time comes from the table as it is then. A bar stays saved for up to a minute after it ends, or longer if the disk is failing.
 - All replies wait while a bar is being synced to disk.
-- A datagram gets no reply unless it's JSON with an integer `id` and a `type` of `scan` or `radar`. The largest holds about 650 neighbors.
+- A datagram gets no reply unless it's JSON with an integer `id` and a `type` of `scan` or `radar`, and no field that's given twice. The largest holds about 650 neighbors.
 - The table is read once, at startup.

@@ -49,12 +49,30 @@ A **radar** report bars its channel for every access point. A **scan** is from o
 A score is the radio's share of the channel in kHz: the width × 1000 / (1000 + the sum of the loads), rounded down. So a clear 40 MHz channel scores 40,000, as does 80 MHz shared with one close neighbor that's always busy.
 
 ## What's proved and what's tested
-A channel is *permitted* if it's in the table, in the radio's band, no wider than `max_width`, and clear of every bar. For every scan, table, margin and list of bars, it's proved that:
-- No MHz of a recommended channel is barred, whether the advice is to stay or to move.
+The proofs take the word of Stet's libraries, including its store. They say what an answer is, and don't rule out a panic in its place.
+
+### Proved of the advice
+A channel is *permitted* if it's in the table, in the radio's band, no wider than `max_width`, and clear of every bar. For every scan, table, margin and list of bars:
+- No MHz of a recommended channel is barred, whether the advice is to stay or to move. The claims have their own statement of each channel's frequencies, apart from the code's.
 - A recommended channel is permitted, and there's `no_channel` only if none is.
 - A move from a permitted channel is advised exactly when the gain exceeds the margin, and any move is to the best-scoring permitted channel.
-- The list of neighbors that's scored has each competing network exactly once, at its strongest signal.
+- The `reason` is `radar` if the current channel overlaps a bar, or else `not_in_table` if it isn't listed, or else `gain`.
+- Each competing network counts exactly once, by its strongest listing. Repeating or reordering a scan's listings changes nothing in the advice.
+- Loads and scores follow the formulas above, and `sources` are the three heaviest loads, in order, with no network named twice.
 
-It's also proved that a bar in memory lasts until the time it's given, that a later report never shortens it, and that `barred` is only the answer once the call that saves the bar has succeeded.
+### Proved of the server
+- Each request that's handled gets one reply, which is sent to its sender, and is written from its own id and answer. Nothing else is sent.
+- A scan's answer is that advice, by the table and margin that were read at startup, and by all the bars in force as it's answered.
+- A report bars its own channel and no other, for the table's whole time, before the wait for the disk. A later report never shortens a bar.
+- `barred` names that channel and that time, and is only the answer once the store has accepted the bar. `not_saved` is only the answer if saving failed.
+- No request is answered until each saved bar is back in force, for the table's whole time.
+- The cleanup of saved bars picks only those that had ended when it looked, and keeps one that's been saved again since. Unless the disk fails, it saves each bar in force that it found missing.
 
-Only tested: each channel's center frequency, the arithmetic of scores, the `reason` and `sources`, reading and writing JSON, handing the current bars to each scan, and that bars survive restarts, power cuts, a full disk and a change of date. Ranges in requests and in the table are checked as they're read.
+### Only tested
+- **The two ends of a request.** The proofs begin with a datagram that has been received, and take reading and writing JSON as they find them. So receiving, which datagrams count as requests, and the text of each reply are tested. So are reading the options and the table, and the default margin.
+- **The standard.** Which channels exist, and that the frequencies in the claims are those of IEEE 802.11, are tested against values that were written out by hand.
+- **The table's order.** A tie is proved to go to the first of the table's channels as they were loaded. That loading keeps the file's order is tested.
+- **Bars over time.** The steps above are proved one by one. That together they keep a bar through restarts, power cuts, a failing disk, a change of date, and a report that races its removal, is tested on the running server in simulation. So is that an ended bar leaves the disk.
+- **Size.** A script gives the built server the largest scan, a crowd and a kill.
+
+Ranges in requests and in the table are checked at run time, as they're read. Nothing checks that the scores predict how real radios behave.
