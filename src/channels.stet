@@ -82,8 +82,6 @@ pub fn Channel.shared_mhz(self, other: Channel) -> Int {
 pub fn Channel.overlaps(self, other: Channel) -> Bool {
   claim result == any mhz: Int { @covers(mhz) and other.covers(mhz) }
 
-  spec lowest = max(@low_mhz(), other.low_mhz())
-  prove if @shared_mhz(other) > 0 { @covers(lowest) and other.covers(lowest) }
   @shared_mhz(other) > 0
 }
 

@@ -131,11 +131,12 @@ proof fn order_changes_no_sources(channel: Channel, a: [Neighbor], b: [Neighbor]
   require is_permutation(a, b), has_no_repeats(a), has_no_repeats(b)
   claim main_sources(channel, a) == main_sources(channel, b)
 
-  spec x = main_sources(channel, a)
-  spec y = main_sources(channel, b)
+  // There are at most three sources, and each is settled by those before it.
+  spec of_a = main_sources(channel, a)
+  spec of_b = main_sources(channel, b)
   permutation_has_same_items(a, b)
-  prove (x.size > 0) == (y.size > 0)
-  prove x.get(0) == y.get(0)
-  prove x.get(1) == y.get(1)
-  prove x.get(2) == y.get(2)
+  prove (of_a.size > 0) == (of_b.size > 0)
+  prove of_a.get(0) == of_b.get(0)
+  prove of_a.get(1) == of_b.get(1)
+  prove of_a.get(2) == of_b.get(2)
 }

@@ -96,22 +96,9 @@ pub proof fn same_listings_same_competitors(a: Scan, b: Scan) {
 
   counted_in_both(a, b)
   counted_in_both(b, a)
-  prove every x in a.competitors() + b.competitors() {
-    a.competitors().count_of(x) == b.competitors().count_of(x)
-  } by {
-    counted_once(a.competitors(), x)
-    counted_once(b.competitors(), x)
-  }
 }
 
 proof fn counted_in_both(a: Scan, b: Scan) {
   require a.hears_same_as(b)
   claim every counted in a.competitors() { b.competitors().has(counted) }
-}
-
-proof fn counted_once(neighbors: [Neighbor], neighbor: Neighbor) {
-  require has_no_repeats(neighbors)
-  claim neighbors.count_of(neighbor) == Int(neighbors.has(neighbor))
-
-  if neighbors.size > 0 { counted_once(neighbors[..neighbors.size - 1], neighbor) }
 }
