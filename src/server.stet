@@ -48,6 +48,7 @@ fn reply_to(socket: net.Socket, policy: Policy, datagram: Datagram) {
 
   // A request gets one reply, and anything else gets none.
   claim Udp.reply.calls.size == if protocol.request_id(datagram.bytes) is none { 0 } else { 1 }
+  claim never uses network except [Udp.reply]
 
   id = protocol.request_id(datagram.bytes) else return
   reply = protocol.write_reply(id, answer(policy, datagram.bytes))
