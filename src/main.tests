@@ -6,7 +6,7 @@ import server/scenarios {
   stored_rows, udp_connect_to, write_bytes,
 }
 import ./channels { Band, Channel, Width, exists }
-import ./helpers { eu_table, ghz_2_4, ghz_5, ghz_6, neighbor }
+import ./helpers { eu_table, ghz_2_4, ghz_5, ghz_6, neighbor, network }
 import ./scan { Neighbor }
 
 with scenarios
@@ -394,6 +394,34 @@ test "the server agrees with a plain list of bars" (actions: Actions) {
         }
       }
     }
+  })
+}
+
+// A busy neighbor nearby, whose channel needn't be one that the standard has.
+fn listing_on(band: Band, number: Int, width: Width, id: u8 = 1) -> Text {
+  channel = "\{\"band\":\"{band.label}\",\"number\":{number},\"width\":{width}\}"
+  "\{\"bssid\":\"{network(id)}\",\"channel\":{channel},\"signal\":-40,\"busy\":100\}"
+}
+
+fn reply_to_scan(current: Channel, listings: [Text]) -> Text {
+  neighbors = listings.join(",")
+  ask(
+    "scan",
+    "\"max_width\":80,\"current\":{json.encode(current)},\"neighbors\":[{neighbors}]",
+    "hall",
+  )
+}
+
+test "a neighbor on an odd channel doesn't keep a radio from being told of radar" {
+  odd = each(
+    listing_on(:ghz_2_4, 15, 40),  // 13, bonded upward
+    listing_on(:ghz_5, 42, 40),    // 40 and 44, which aren't a standard pair
+    listing_on(:ghz_5, 130, 320),  // 100 to 144, as some Wi-Fi 7 routers announce them
+  )
+  with_server(() => {
+    expect report_radar(ghz_5(64)) == "barred"
+    reply = reply_to_scan(ghz_5(58, 80), [odd])
+    expect type_of(reply) == "move" and json.parse(reply).at("reason").text() == "radar"
   })
 }
 
