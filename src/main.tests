@@ -425,6 +425,25 @@ test "a neighbor on an odd channel doesn't keep a radio from being told of radar
   })
 }
 
+// A beacon gives a channel's number as a byte, and its owner can put anything there.
+test "whatever channel a neighbor announces, it counts by its frequencies, and radar is heeded" (
+  band: Band,
+  number: u8,
+  width: Width,
+) {
+  // Channel 58 at 80 MHz covers 5250 to 5330 MHz.
+  center = 5000 + 5 * Int(number)
+  shared = max(min(center + width / 2, 5330) - max(center - width / 2, 5250), 0)
+  load = if band is :ghz_5 { (1000 * shared).ceil_div(min(width, 80)) } else { 0 }
+  with_server(() => {
+    expect report_radar(ghz_5(64)) == "barred"
+    reply = json.parse(reply_to_scan(ghz_5(58, 80), [listing_on(band, number, width)]))
+    expect reply.at("type").text() == "move" and reply.at("reason").text() == "radar"
+    expect reply.at("current").at("score").int() == 80_000_000 / (1000 + load)
+    expect not reply.at("target").at("channel").decode<Channel>().overlaps(ghz_5(64))
+  })
+}
+
 test "a scan that's out of range or misspelled is refused" {
   scan = `"max_width":40,"own":[],"current":{"band":"5","number":38,"width":40},"neighbors":[`
     + `{"bssid":"02:00:00:00:00:aa","channel":{"band":"6","number":1,"width":20},"signal":-50,"busy":100}]`
