@@ -12,6 +12,7 @@
 4. A neighbor that's listed twice in my scan counts once.
 5. A bar lasts its whole time, even if the router restarts or its date is set.
 6. I'm told that there's no channel only when none is permitted, and a move is always to the best one.
+7. A neighbor can't keep me from getting advice by announcing an odd channel number.
 
 ## Other rules
 - The spec's answers are stay and move. When every channel is barred neither is safe, so there's a third, `no_channel`.
@@ -22,7 +23,7 @@
 - Channels that only touch at an edge don't overlap.
 - A neighbor is known by its BSSID, in upper or lower case. Of its listings the strongest counts, then the busiest, the widest and the highest numbered.
 - Sources with the same load go in order of BSSID, and a neighbor with no load isn't one.
-- A channel of 40 MHz or more has to be at a standard center. One bad channel makes the whole request `invalid`, and so does a `max_width` below the current width.
+- A radio's own channel, a radar's or the table's has to be at a standard center if it's 40 MHz or more. If not, the request is `invalid`, as it is for a `max_width` below the current width.
 - Radar can be reported on any channel, even one that isn't in the table. Each report starts the bar's time again.
 - A restart starts each saved bar's time again, since a router can't tell how long it was off. That time comes from the table as it is then. A bar stays saved for up to a minute after it ends, or longer if the disk is failing.
 - All replies wait while a bar is being synced to disk.

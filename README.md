@@ -12,7 +12,7 @@ A UDP server for a home router. Each mesh access point sends the networks that i
 ## Protocol
 A request is one JSON object in one datagram, and so is its reply, which repeats the request's integer `id`. If no reply comes, send the request again.
 
-A channel has a `band` (`"2.4"`, `"5"` or `"6"`), a `width` in MHz, and the `number` at the **center** of that width. So 36 to 48 bonded together are `{"band":"5","number":42,"width":80}`.
+A channel has a `band` (`"2.4"`, `"5"` or `"6"`), a `width` in MHz, and the `number` at the **center** of that width. So 36 to 48 bonded together are `{"band":"5","number":42,"width":80}`. A neighbor's `number` needn't be a standard one for its width, and it counts by the frequencies around that center.
 
 With the server running, try this in bash:
 

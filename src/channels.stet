@@ -18,9 +18,12 @@ pub Band is Json {
 // In MHz.
 pub type Width = Int where it is 20 | 40 | 80 | 160 | 320, "must be 20, 40, 80, 160 or 320"
 
+// The frequencies that a network takes up, which for a neighbor may not be a standard channel.
 // `number` is at the center of the whole width, so 36 to 48 bonded together are number 42.
-pub data Channel is Json { band: Band, number: u16, width: Width }
-  where exists(band, number, width), "isn't the center of a channel of that band and width"
+pub data Span is Json { band: Band, number: u16, width: Width }
+
+pub type Channel = Span
+  where exists(it.band, it.number, it.width), "isn't the center of a channel of that band and width"
 
 // A wide channel has to be at a standard center. Otherwise a primary channel that was sent by
 // mistake would stand for the wrong frequencies, and leave part of a radar's channel unbarred.
@@ -48,12 +51,12 @@ table center_mhz(band: Band, number: u16) -> Int {
   _        | _  => band.base_mhz + 5 * Int(number)
 }
 
-fn Channel.low_mhz(self) -> Int { center_mhz(@band, @number) - @width / 2 }
-fn Channel.high_mhz(self) -> Int { center_mhz(@band, @number) + @width / 2 }
+fn Span.low_mhz(self) -> Int { center_mhz(@band, @number) - @width / 2 }
+fn Span.high_mhz(self) -> Int { center_mhz(@band, @number) + @width / 2 }
 
 // The center that IEEE 802.11 gives a channel, counted from the first channel of its band. It's
 // kept apart from `center_mhz` and `base_mhz`, so that a slip in those can't change the claims too.
-spec fn Channel.standard_center(self) -> Int {
+spec fn Span.standard_center(self) -> Int {
   match @band {
     :ghz_2_4 => if @number == 14 { 2484 } else { 2412 + 5 * (@number - 1) }
     :ghz_5 => 5160 + 5 * (@number - 32)
@@ -62,12 +65,12 @@ spec fn Channel.standard_center(self) -> Int {
 }
 
 // Whether the channel takes in the 1 MHz that begins at `mhz`.
-pub spec fn Channel.covers(self, mhz: Int) -> Bool {
+pub spec fn Span.covers(self, mhz: Int) -> Bool {
   2 * @standard_center() - @width <= 2 * mhz < 2 * @standard_center() + @width
 }
 
 // Channels that only touch at an edge share nothing.
-pub fn Channel.shared_mhz(self, other: Channel) -> Int {
+pub fn Span.shared_mhz(self, other: Span) -> Int {
   claim 0 <= result <= min(@width, other.width)
 
   // It's the length of the stretch that both cover.
@@ -79,7 +82,7 @@ pub fn Channel.shared_mhz(self, other: Channel) -> Int {
   max(min(@high_mhz(), other.high_mhz()) - max(@low_mhz(), other.low_mhz()), 0)
 }
 
-pub fn Channel.overlaps(self, other: Channel) -> Bool {
+pub fn Span.overlaps(self, other: Span) -> Bool {
   claim result == any mhz: Int { @covers(mhz) and other.covers(mhz) }
 
   @shared_mhz(other) > 0
@@ -90,8 +93,8 @@ pub proof fn bands_never_overlap(a: Channel, b: Channel) {
   claim if a.overlaps(b) { a.band == b.band }
 }
 
-pub Channel is Bytes
+pub Span is Bytes
 
-pub Channel is Shown {
+pub Span is Shown {
   fn text(self) -> LogLine { "channel {@number} ({@low_mhz()} to {@high_mhz()} MHz)" }
 }

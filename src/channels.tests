@@ -1,19 +1,19 @@
 import ./helpers { ghz_2_4, ghz_5, ghz_6 }
 
-fn span(channel: Channel) -> (Int, Int) { (channel.low_mhz(), channel.high_mhz()) }
+fn edges(channel: Channel) -> (Int, Int) { (channel.low_mhz(), channel.high_mhz()) }
 
 test "channels cover the frequencies that IEEE 802.11 gives them" {
-  expect span(ghz_2_4(1)) == (2402, 2422)
-  expect span(ghz_2_4(13)) == (2462, 2482)
-  expect span(ghz_2_4(14)) == (2474, 2494)
-  expect span(ghz_2_4(3, 40)) == (2402, 2442)
-  expect span(ghz_5(36)) == (5170, 5190)
-  expect span(ghz_5(58, 80)) == (5250, 5330)
-  expect span(ghz_5(114, 160)) == (5490, 5650)
-  expect span(ghz_5(155, 80)) == (5735, 5815)
-  expect span(ghz_6(1)) == (5945, 5965)
-  expect span(ghz_6(2)) == (5925, 5945)
-  expect span(ghz_6(31, 320)) == (5945, 6265)
+  expect edges(ghz_2_4(1)) == (2402, 2422)
+  expect edges(ghz_2_4(13)) == (2462, 2482)
+  expect edges(ghz_2_4(14)) == (2474, 2494)
+  expect edges(ghz_2_4(3, 40)) == (2402, 2442)
+  expect edges(ghz_5(36)) == (5170, 5190)
+  expect edges(ghz_5(58, 80)) == (5250, 5330)
+  expect edges(ghz_5(114, 160)) == (5490, 5650)
+  expect edges(ghz_5(155, 80)) == (5735, 5815)
+  expect edges(ghz_6(1)) == (5945, 5965)
+  expect edges(ghz_6(2)) == (5925, 5945)
+  expect edges(ghz_6(31, 320)) == (5945, 6265)
 }
 
 test "channels may overlap in part, and don't if they only touch" {
@@ -65,8 +65,8 @@ fn expect_bonded(band: Band, width: Width, groups: [List<Int>]) {
   centers = groups.map(group => group.sum() / group.size)
   expect numbers_of(band, width) == centers.sorted()
   for at, group in groups {
-    narrow = group.map(number => Channel { band, number: u16(number), width: 20 })
-    expect span(Channel { band, number: u16(centers[at]), width })
+    narrow = group.map(number => Span { band, number: u16(number), width: 20 })
+    expect edges(Span { band, number: u16(centers[at]), width })
       == (narrow[0].low_mhz(), narrow[narrow.size - 1].high_mhz())
   }
 }
@@ -82,17 +82,17 @@ test "the channels of 320 MHz are two sets of groups, which overlap by half" {
 }
 
 test "the top of the 5 GHz band has its standard frequencies" {
-  expect span(ghz_5(144)) == (5710, 5730)
-  expect span(ghz_5(142, 40)) == (5690, 5730)
-  expect span(ghz_5(138, 80)) == (5650, 5730)
-  expect span(ghz_5(149)) == (5735, 5755)
-  expect span(ghz_5(151, 40)) == (5735, 5775)
-  expect span(ghz_5(159, 40)) == (5775, 5815)
-  expect span(ghz_5(167, 40)) == (5815, 5855)
-  expect span(ghz_5(175, 40)) == (5855, 5895)
-  expect span(ghz_5(171, 80)) == (5815, 5895)
-  expect span(ghz_5(163, 160)) == (5735, 5895)
-  expect span(ghz_5(177)) == (5875, 5895)
+  expect edges(ghz_5(144)) == (5710, 5730)
+  expect edges(ghz_5(142, 40)) == (5690, 5730)
+  expect edges(ghz_5(138, 80)) == (5650, 5730)
+  expect edges(ghz_5(149)) == (5735, 5755)
+  expect edges(ghz_5(151, 40)) == (5735, 5775)
+  expect edges(ghz_5(159, 40)) == (5775, 5815)
+  expect edges(ghz_5(167, 40)) == (5815, 5855)
+  expect edges(ghz_5(175, 40)) == (5855, 5895)
+  expect edges(ghz_5(171, 80)) == (5815, 5895)
+  expect edges(ghz_5(163, 160)) == (5735, 5895)
+  expect edges(ghz_5(177)) == (5875, 5895)
 }
 
 test "a wide channel can't be named by its primary channel" {

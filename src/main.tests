@@ -5,7 +5,7 @@ import server/scenarios {
   checkpoint, kill, move_clock, power_loss, set_disk_fault, send_sigterm, start, wait, write_file,
   stored_rows, udp_connect_to, write_bytes,
 }
-import ./channels { Band, Channel, Width, exists }
+import ./channels { Band, Channel, Span, Width, exists }
 import ./helpers { eu_table, ghz_2_4, ghz_5, ghz_6, neighbor, network }
 import ./scan { Neighbor }
 
@@ -282,7 +282,7 @@ test "every channel there is can be barred on a full disk, and all are saved in 
       List
         .filled_by(256, i => u16(i))
         .filter(number => exists(band, number, width))
-        .map(number => Channel { band, number, width })
+        .map(number => Span { band, number, width })
     })
   })
 
@@ -451,6 +451,7 @@ test "a scan that's out of range or misspelled is refused" {
     expect type_of(ask("scan", scan, "hall")) == "stay"
     for (good, bad) in [
       (`"max_width":40`, `"max_width":20`),
+      (`"number":38`, `"number":36`),
       (`"own"`, `"owned"`),
       (`"band":"6"`, `"band":"60"`),
       (`:aa`, ""),

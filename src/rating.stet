@@ -1,6 +1,6 @@
 // Scores a channel by how much of it the neighbors would leave free.
 import ./bssid { Bssid }
-import ./channels { Channel }
+import ./channels { Channel, Span }
 import ./scan { Neighbor, Scan, has_no_repeats, same_listings_same_competitors }
 
 const noise_floor_dbm = -95
@@ -9,7 +9,7 @@ const min_busy_percent = 2  // An idle network still sends beacons.
 const full_load = 1000
 const max_sources = 3
 
-pub data Source { bssid: Bssid, channel: Channel, load: Int }
+pub data Source { bssid: Bssid, channel: Span, load: Int }
 
 // `sources` are the neighbors with the heaviest loads, heaviest first.
 pub data Rating { channel: Channel, score: Int, sources: List<Source> }

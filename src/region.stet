@@ -1,6 +1,6 @@
 // The regional table, which the operator supplies as a JSON file.
 import json { Json }
-import ./channels { Band, Channel, Width }
+import ./channels { Band, Channel, Span, Width }
 
 pub type Minutes = u32 where it >= 1
 
@@ -24,7 +24,7 @@ pub fn Region.channels(self) -> List<Channel> {
   claim every channel: Channel { result.has(channel) == @lists(channel) }
 
   @choices.flat_map(row => {
-    row.numbers.map(number => Channel { band: row.band, number, width: row.width })
+    row.numbers.map(number => Channel(Span { band: row.band, number, width: row.width }))
   })
 }
 

@@ -1,13 +1,13 @@
 // What one of an access point's radios hears, and which of those networks count against it.
 import json { Json }
 import ./bssid { Bssid }
-import ./channels { Channel, Width }
+import ./channels { Channel, Span, Width }
 
 pub type Percent = Int where 0 <= it <= 100
 
 pub data Neighbor is Json {
   bssid: Bssid,
-  channel: Channel,
+  channel: Span,
   signal: i8,     // in dBm
   busy: Percent,  // of the time
 }
