@@ -246,6 +246,23 @@ test "a bar that's renewed while it's being removed from disk survives a restart
   })
 }
 
+// Other files take all the free space. Unlike with the fault `:full`, writes that need none still
+// work.
+fn use_up_free_space() {
+  scenarios.main_host().edit_disk(disk => { disk.free_bytes = 0 })
+}
+
+test "a bar survives a restart, though other files have filled the disk" {
+  with_server(() => {
+    use_up_free_space()
+    reply = report_radar(ghz_5(64))
+    power_loss()
+    start([])
+    expect advice_for(ghz_5(58, 80)) == "move 42/80"
+    expect reply == "barred"
+  })
+}
+
 test "radar is heeded while the disk is full, and saved once there's room" {
   with_server(() => {
     set_disk_fault(:full)
