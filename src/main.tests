@@ -372,7 +372,15 @@ table Radar | number: u16 | width: Width | takes_in: List<u16> {
   beside    | 48          | 20           | []
 }
 
-type Action = report(Radar) | pause | crash | power_cut | shutdown | set_date(forward: Bool)
+type Action =
+  | report(Radar)
+  | pause
+  | crash
+  | power_cut
+  | shutdown
+  | set_date(forward: Bool)
+  | fill_disk
+
 type Actions = List<Action> where it.size <= 12
 
 // A bar of three minutes is in force after one pause, and is gone from the disk after two.
@@ -401,6 +409,7 @@ test "the server agrees with a plain list of bars" (actions: Actions) {
           for _, edit left in pauses_left { left = 2 }
         }
         :set_date(forward) => move_clock(if forward { 24h } else { -24h })
+        :fill_disk => use_up_free_space()
       }
 
       free = choices.filter(number => not pauses_left.any((radar, _) => radar.takes_in.has(number)))
