@@ -246,20 +246,48 @@ test "a bar that's renewed while it's being removed from disk survives a restart
   })
 }
 
-// Other files take all the free space. Unlike with the fault `:full`, writes that need none still
-// work.
-fn use_up_free_space() {
-  scenarios.main_host().edit_disk(disk => { disk.free_bytes = 0 })
+// At 0, other files have filled the disk. Unlike with the fault `:full`, a write that needs no new
+// space still works.
+fn set_free_space(bytes: Int) {
+  scenarios.main_host().edit_disk(disk => { disk.free_bytes = bytes })
 }
+
+const plenty_of_space = 1_000_000_000
 
 test "a bar survives a restart, though other files have filled the disk" {
   with_server(() => {
-    use_up_free_space()
+    set_free_space(0)
     reply = report_radar(ghz_5(64))
     power_loss()
     start([])
     expect advice_for(ghz_5(58, 80)) == "move 42/80"
     expect reply == "barred"
+  })
+}
+
+test "an ended bar is removed, though other files have filled the disk" {
+  with_server(region: table_barring_for(1), () => {
+    set_free_space(0)
+    expect report_radar(ghz_5(64)) == "barred"
+    wait(2m + 5s)
+    expect stored_rows("bars").is_empty()
+  })
+}
+
+test "a server that starts with no free space heeds every bar, and saves new ones once there's room" {
+  with_server(() => {
+    expect report_radar(ghz_5(64)) == "barred"
+    power_loss()
+    set_free_space(0)
+    start([])
+    expect report_radar(ghz_5(100)) == "not_saved"
+    for current in [ghz_5(58, 80), ghz_5(106, 80)] { expect advice_for(current) == "move 42/80" }
+
+    set_free_space(plenty_of_space)
+    wait(2m)
+    power_loss()
+    start([])
+    for current in [ghz_5(58, 80), ghz_5(106, 80)] { expect advice_for(current) == "move 42/80" }
   })
 }
 
@@ -405,11 +433,12 @@ test "the server agrees with a plain list of bars" (actions: Actions) {
         :crash | :power_cut | :shutdown => {
           if action is :crash { kill() }
           if action is :power_cut { power_loss() }
+          set_free_space(plenty_of_space)  // The store needs room at startup, to make its reserve.
           start([])
           for _, edit left in pauses_left { left = 2 }
         }
         :set_date(forward) => move_clock(if forward { 24h } else { -24h })
-        :fill_disk => use_up_free_space()
+        :fill_disk => set_free_space(0)
       }
 
       free = choices.filter(number => not pauses_left.any((radar, _) => radar.takes_in.has(number)))

@@ -55,7 +55,10 @@ pub fn save(channel: Channel) {
     State.save(_, channel) returned _ and saved_state.Database.change returned _
   }
 
-  database.change(rules.no_caller(), (state, _) => state.save(channel))
+  database.change(rules.no_caller(), (state, tx) => {
+    tx.allow_when_full()  // A router's disk is small, and its logs can fill it.
+    state.save(channel)
+  })
 }
 
 fn on_disk() -> List<SavedBar> {
