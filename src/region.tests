@@ -16,3 +16,7 @@ test "a table is refused if it's empty, or has a channel that doesn't exist" {
   expect with_rows(`{"band":"5","width":80,"numbers":[42,52]}`) fails json.Error { .. }
   expect with_rows(`{"band":"5","width":30,"numbers":[42]}`) fails json.Error { .. }
 }
+
+test "a table is refused if its rows have no channels" {
+  expect with_rows(`{"band":"5","width":20,"numbers":[]}`) fails json.Error { path: "choices", .. }
+}
