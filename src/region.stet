@@ -23,6 +23,9 @@ pub spec fn Region.lists(self, channel: Channel) -> Bool {
 pub fn Region.channels(self) -> List<Channel> {
   claim every channel: Channel { result.has(channel) == @lists(channel) }
 
+  // With no channels at all, every radio would be told to stop sending.
+  claim not result.is_empty()
+
   @choices.flat_map(row => {
     row.numbers.map(number => Channel(Span { band: row.band, number, width: row.width }))
   })
