@@ -29,4 +29,4 @@
 - If the disk fills up, bars are still saved, in a reserve that's enough for about 18,000 reports. Once that's used up, or if the server starts on a full disk, reports get `not_saved` until there's room.
 - All replies wait while a bar is being synced to disk.
 - A datagram gets no reply unless it's JSON with an integer `id` and a `type` of `scan` or `radar`, and no field that's given twice. The largest holds about 650 neighbors.
-- The table is read once, at startup.
+- The table is read once, at startup, and has to list at least one channel.

@@ -6,7 +6,7 @@ pub type Minutes = u32 where it >= 1
 
 pub data Region is Json {
   bar_minutes: Minutes,  // how long radar bars a channel
-  choices: List<Row> where not it.is_empty(), "can't be empty",
+  choices: List<Row> where it.any(row => not row.numbers.is_empty()), "must list a channel",
 }
 
 pub data Row { band: Band, width: Width, numbers: List<u16> }
