@@ -76,6 +76,11 @@ pub fn restore(duration: Duration) {
   claim last on_disk returned saved
     and every bar in saved { bars.bar_from_now(bar.channel, duration) called }
 
+  // Nothing else is barred, and nothing for longer.
+  claim before bars.bar_from_now(channel, time) {
+    time == duration and last on_disk returned saved and any bar in saved { bar.channel == channel }
+  }
+
   for saved in on_disk() { bars.bar_from_now(saved.channel, duration) }
 }
 
