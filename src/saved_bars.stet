@@ -51,6 +51,7 @@ fn State.remove_unless_renewed(edit self, ended: SavedBar) {
 // Returns once the bar is on disk. Put it in LiveBars first, or `reconcile` could remove it.
 pub fn save(channel: Channel) {
   claim before State.save(_, saved) { saved == channel }
+  claim never uses store.Table.remove except [saved_state.Database.change]
   claim if succeeds {
     State.save(_, channel) returned _ and saved_state.Database.change returned _
   }
@@ -95,6 +96,13 @@ fn reconcile() {
     (any on_disk returned saved { saved.has(ended) })
       and (any bars.barred_now returned barred { not barred.has(ended.channel) })
   }
+
+  // No row is removed without that check. The exception for `change` covers the store's own rows,
+  // and not the closures here.
+  claim never uses store.Table.remove except [
+    State.remove_unless_renewed,
+    saved_state.Database.change,
+  ]
 
   // Unless the disk fails, every bar that's in force ends up on it.
   claim if succeeds {
