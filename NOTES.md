@@ -3,7 +3,12 @@
 ## Open questions
 - **Who may report radar?** The spec names no sign-in, so anyone who can reach the port can bar a channel. Listen only on the mesh's own network.
 - **Should access points be told of a bar at once?** The spec has the server answer scans, so another access point learns of a bar at its next scan.
-- **Should two access points be kept from moving to the same channel?** Each is advised from its own scan alone. If they scan at different times, the second hears where the first has gone.
+- **Should two access points be kept from moving to the same channel?** Each is advised from its own scan alone. If they scan at different times, the second hears where the first has gone. If two on one channel scan at the same moment, both are sent to the same new one, and then both back, for as long as they keep in step. The server could instead remember its recent advice, but scans would have to say who they're from.
+- **Should a bar keep its first length if the table is changed?** A restart times each saved bar by the table as it is then, so lowering `bar_minutes` from 30 to 1 ends a bar that was acknowledged for 30 minutes after one. That's an exception to rule 5. Saving each bar's length would close it, but then a bar that was too long by mistake couldn't be ended by mending the table.
+- **Should a bar's time so far count after a restart?** It starts again, so on a router that restarts more often than `bar_minutes`, it never ends: a bar of 24 hours outlasts any number of nightly restarts. Saving the time that's left would cost a write to flash every minute or so.
+- **Should the server start if its saved bars are damaged?** It exits with code 4, and there's no advice until someone clears the data folder. It could instead start with every radar channel barred, if the table said which those are.
+- **Should a 20 MHz channel have to be a standard one?** Any number in its band's range is taken. So a table with 42 at 20 MHz by mistake has radios sent there, and radar that's reported on 58 at 20 MHz, where 80 was meant, leaves 52 and 64 open. A stricter check would also refuse radar that's reported at its exact frequency.
+- **Should a faulty radar report bar its channel anyway?** One with an unknown field is `invalid`, and one with a field given twice gets no reply. Neither bars anything, however often it's sent.
 
 ## What must always hold
 1. I'm never told to use a channel that overlaps a barred one anywhere across its width, not even by being told to stay.
@@ -17,6 +22,7 @@
 ## Other rules
 - The spec's answers are stay and move. When every channel is barred neither is safe, so there's a third, `no_channel`.
 - A radio is never moved to another band, and neighbors in other bands are ignored.
+- The gain is measured between the rounded scores. So 16,666 to 20,000 exceeds a margin of 20%, though it's exactly 20% before rounding.
 - A change of width alone is a move, and has to beat the margin too.
 - A radio leaves a barred channel, or one that isn't in the table, whatever the gain. If it's both, the reason is `radar`.
 - Of channels with the same score, the first in the table wins.

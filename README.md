@@ -65,14 +65,14 @@ A channel is *permitted* if it's in the table, in the radio's band, no wider tha
 - A scan's answer is that advice, by the table and margin that were read at startup, and by all the bars in force as it's answered.
 - A report bars its own channel and no other, for the table's whole time, before the wait for the disk. A later report never shortens a bar.
 - `barred` names that channel and that time, and is only the answer once the store has accepted the bar. `not_saved` is only the answer if saving failed.
-- No request is answered until each saved bar is back in force, for the table's whole time.
+- No request is answered until each saved bar is back in force, for the table's whole time. Restoring them bars nothing else.
 - The cleanup of saved bars picks only those that had ended when it looked, and keeps one that's been saved again since. Unless the disk fails, it saves each bar in force that it found missing.
 
 ### Only tested
-- **The two ends of a request.** The proofs begin with a datagram that has been received, and take reading and writing JSON as they find them. So receiving, which datagrams count as requests, and the text of each reply are tested. So are reading the options and the table, and the default margin.
-- **The standard.** Which channels exist, and that the frequencies in the claims are those of IEEE 802.11, are tested against values that were written out by hand.
+- **The two ends of a request.** The proofs begin with a datagram that has been received, and take reading and writing JSON as they find them. So receiving, which datagrams count as requests, which requests are `invalid`, and the text of each reply are tested. So are reading the options and the table, and the default margin.
+- **The standard.** Which wide channels exist, and that the frequencies in the claims are those of IEEE 802.11, are tested against values that were written out by hand. At 20 MHz, any number in the band's range is accepted.
 - **The table's order.** A tie is proved to go to the first of the table's channels as they were loaded. That loading keeps the file's order is tested.
-- **Bars over time.** The steps above are proved one by one. That together they keep a bar through restarts, power cuts, a failing disk, a change of date, and a report that races its removal, is tested on the running server in simulation. So is that an ended bar leaves the disk.
+- **Bars over time.** The steps above are proved one by one. That together they keep a bar through restarts, power cuts, a failing disk, a change of date, and a report that races its removal, is tested on the running server in simulation. So is that an ended bar leaves the disk, that the cleanup removes no more than it picked, and that bars are still saved when other files have filled the disk.
 - **Size.** A script gives the built server the largest scan, a crowd and a kill.
 
 Ranges in requests and in the table are checked at run time, as they're read. Nothing checks that the scores predict how real radios behave.
