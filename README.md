@@ -29,7 +29,7 @@ ask '{"type":"scan","id":2,"max_width":80,"current":{"band":"5","number":58,"wid
 {"type":"move","id":2,"reason":"radar","current":{"channel":{"band":"5","number":58,"width":80},"score":80000,"sources":[]},"target":{"channel":{"band":"5","number":106,"width":80},"score":80000,"sources":[]}}
 ```
 
-A **radar** report bars its channel for every access point. A **scan** is from one radio, and has its `current` channel, the `max_width` that it can use, and its `neighbors`, each with a `signal` in dBm and the percentage of time that it's `busy`. It may list under `own` the BSSIDs that move with the radio, which don't count against it.
+A **radar** report bars its channel for every access point. A **scan** is from one radio, and has its `current` channel, the `max_width` that it can use, and its `neighbors`, each with a `signal` in dBm and the percentage of time that it's `busy`. It may list under `own` the BSSIDs that move with the radio, which don't count against it. It may also name its `radio` by a BSSID, which counts as listed in `own`.
 
 | Reply | Fields | Meaning |
 |-|-|-|

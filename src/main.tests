@@ -520,6 +520,22 @@ test "a scan that's out of range or misspelled is refused" {
   })
 }
 
+test "a scan may name its radio by a BSSID in either case, and by nothing else" {
+  scan = `"max_width":20,"current":{"band":"2.4","number":6,"width":20},"neighbors":`
+    + json.encode([neighbor(0xab, ghz_2_4(6))])
+  with_server(() => {
+    for name in [`"02:00:00:00:00:ab"`, `"02:00:00:00:00:AB"`] {
+      expect ask("scan", scan + `,"radio":` + name, "hall")
+        == `{"type":"stay","id":1,"current":{"channel":{"band":"2.4","number":6,"width":20},`
+          + `"score":20000,"sources":[]}}`
+    }
+
+    for name in [`"kitchen"`, `""`, "7", "null"] {
+      expect type_of(ask("scan", scan + `,"radio":` + name, "hall")) == "invalid"
+    }
+  })
+}
+
 test "a radar report is acknowledged, or is told that it isn't saved" {
   with_server(() => {
     expect send(`{"type":"radar","id":7,"channel":{"band":"5","number":58,"width":80}}`)

@@ -13,15 +13,20 @@ pub data Neighbor is Json {
 }
 
 pub data Scan {
+  radio: Bssid? = none,  // its name, if the server is to remember it
   current: Channel,
   max_width: Width,       // the widest channel that the radio can use
   own: List<Bssid> = [],  // the networks that move when this radio does
   neighbors: List<Neighbor>,
 } where current.width <= max_width, "max_width can't be less than the current channel's width"
 
+pub Scan is Json { null_is_none = false }
+
 // A radio that counted its own network would find every channel better than the one it's on.
 pub spec fn Scan.competes_with(self, neighbor: Neighbor) -> Bool {
-  neighbor.channel.band == @current.band and not @own.has(neighbor.bssid)
+  neighbor.channel.band == @current.band
+    and not @own.has(neighbor.bssid)
+    and @radio != neighbor.bssid
 }
 
 // Of a network's listings, the highest ranked counts. Different listings never tie, so the order of
@@ -38,7 +43,8 @@ spec fn Neighbor.outranks(self, other: Neighbor) -> Bool {
 
 // Whether two scans differ only in the order of their listings, and in how often each is repeated.
 pub spec fn Scan.hears_same_as(self, other: Scan) -> Bool {
-  @current == other.current
+  @radio == other.radio
+    and @current == other.current
     and @max_width == other.max_width
     and @own == other.own
     and (every listed in @neighbors { other.neighbors.has(listed) })
@@ -50,6 +56,8 @@ pub spec fn has_no_repeats(neighbors: [Neighbor]) -> Bool {
     every j, b in neighbors { i == j or a.bssid != b.bssid }
   }
 }
+
+fn Scan.owns(self, bssid: Bssid) -> Bool { @radio == bssid or @own.has(bssid) }
 
 // Returns one listing for each network that competes with the radio.
 pub fn Scan.competitors(self) -> List<Neighbor> {
@@ -79,7 +87,7 @@ pub fn Scan.competitors(self) -> List<Neighbor> {
   for neighbor in @neighbors {
     invariant every bssid, kept in listings { kept.bssid == bssid }
 
-    if neighbor.channel.band != @current.band or @own.has(neighbor.bssid) { continue }
+    if neighbor.channel.band != @current.band or @owns(neighbor.bssid) { continue }
     if listings.get(neighbor.bssid) is some(earlier) and earlier.rank() >= neighbor.rank() {
       continue
     }

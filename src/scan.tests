@@ -31,3 +31,9 @@ test "the radio's own networks don't count" {
   stranger = neighbor(2, ghz_5(36))
   expect competitors([neighbor(1, ghz_5(36)), stranger], own: [network(1)]) == [stranger]
 }
+
+test "a radio's name counts as one of its own networks" {
+  neighbors = [1, 2, 3].map(id => neighbor(u8(id), ghz_5(36)))
+  scan = Scan { radio: network(1), current: ghz_5(36), max_width: 80, own: [network(2)], neighbors }
+  expect scan.competitors() == [neighbor(3, ghz_5(36))]
+}
