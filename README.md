@@ -3,9 +3,9 @@
 A UDP server for a home router. Each mesh access point sends the networks that it hears, and is told to stay or move, with a width and the main sources of interference. Channels where radar was heard are barred for a time.
 
     stet build
-    tmp/main --listen 127.0.0.1:7411 --region regions/eu.json --data data --margin 20
+    tmp/main --listen 127.0.0.1:7411 --region regions/eu.json --data data --margin 20 --confirm 3
 
-`--margin` is the gain that a move has to exceed, as a percentage of the current channel's score (20 by default). `--data` is where bars are kept across restarts. There's no sign-in, so listen only on the mesh's own network.
+`--margin` is the gain that a move has to exceed, as a percentage of the current channel's score (20 by default). `--confirm` is how many of a named radio's scans in a row have to show such a gain, from 1 to 100 (3 by default). `--data` is where bars are kept across restarts. There's no sign-in, so listen only on the mesh's own network.
 
 `--region` is the regional table: the channels to choose from, and how many minutes radar bars one. [regions/eu.json](regions/eu.json) is a sample, and no authority on the law.
 
@@ -34,11 +34,19 @@ A **radar** report bars its channel for every access point. A **scan** is from o
 | Reply | Fields | Meaning |
 |-|-|-|
 | `stay` | `current` | No move is worth its disruption. |
+| `stay` | `current`, `waiting` | A move looks worth it, but that many more scans have to confirm it. |
 | `move` | `reason`, `current`, `target` | The reason is `gain`, `radar` or `not_in_table`. |
 | `no_channel` | `reason`, `current` | Nothing in this band is permitted. Stop sending, and scan again later. |
 | `barred` | `channel`, `minutes` | The bar is in force, and on disk. |
 | `not_saved` | | The bar is in force, but a restart could lose it. Report it again. |
 | `invalid` | `message` | A field is missing, unknown or out of range. |
+
+## Named radios
+A scan without `radio` is answered by itself, and leaves nothing remembered. One with it is advised as part of the mesh.
+
+**Confirmed moves.** A scan *calls for a move* if its answer would be `move` for `gain`. The move is only advised once `--confirm` of the radio's scans in a row, all with the same `current`, have called for one, and its target is the latest scan's. Until then the reply is `stay`, with `waiting`. Any other scan from that radio breaks the row. `no_channel`, and moves for `radar` or `not_in_table`, never wait.
+
+**Memory.** The server remembers the 64 radios that scanned last, until it restarts. An `invalid` request changes nothing, and nor does setting the date.
 
 ## Scores
 `current` and `target` each have a `channel`, its `score`, and as `sources` the three neighbors, at most, with the heaviest `load` on it. A load is in thousandths of the air time, rounded up, and is the product of:

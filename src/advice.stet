@@ -10,7 +10,9 @@ pub type Margin = u32
 // Why the current channel should be left.
 pub type Reason = gain | radar | not_in_table
 
-pub data Stay { current: Rating }
+// `waiting` is how many more scans have to call for a move, if this one did.
+pub data Stay { current: Rating, waiting: Int? = none }
+
 pub data Move { reason: Reason, current: Rating, target: Rating }
 pub data NoChannel { reason: Reason, current: Rating }
 pub type Advice = stay(Stay) | move(Move) | no_channel(NoChannel)

@@ -1,4 +1,4 @@
-// adviser --listen HOST:PORT --region FILE --data FOLDER [--margin PERCENT]
+// adviser --listen HOST:PORT --region FILE --data FOLDER [--margin PERCENT] [--confirm SCANS]
 //
 // A UDP server that turns each access point's scan into channel advice.
 import cli
@@ -11,21 +11,25 @@ import tasks
 import server/saved_state
 import ./advice { Margin }
 import ./bars { Bars, LiveBars }
+import ./mesh { LiveMesh, Mesh }
+import ./policy { Confirm, Policy }
 import ./region { Region }
 import ./saved_bars { database }
-import ./server { Policy }
+import ./server
 
 data Options is cli.Cli {
-  listen: net.Address,  // where access points send their requests
-  region: cli.File,     // the regional table
-  data: cli.File,       // the folder where bars are saved
-  margin: Margin = 20,  // the gain, in percent, that a move has to exceed
+  listen: net.Address,   // where access points send their requests
+  region: cli.File,      // the regional table
+  data: cli.File,        // the folder where bars are saved
+  margin: Margin = 20,   // the gain, in percent, that a move has to exceed
+  confirm: Confirm = 3,  // how many of a named radio's scans in a row have to call for a move
 }
 
-// Every request is answered by the operator's table and margin.
+// Every request is answered by the operator's table and options.
 claim before server.answer(policy, _) {
-  any cli.read<Options> returned options { policy.margin == options.margin }
-    and any settings.json_file<Region> returned region { policy.region == region }
+  any cli.read<Options> returned options {
+    policy.margin == options.margin and policy.confirm == options.confirm
+  } and any settings.json_file<Region> returned region { policy.region == region }
 }
 
 // None is answered until the saved bars are back, each for the table's whole time.
@@ -65,9 +69,11 @@ fn main() -> u8 {
   system.private_file_modes()
   options = cli.read<Options>("adviser")
   region = settings.json_file<Region>(options.region.path())
-  policy = Policy { region, margin: options.margin }
+  policy = Policy { region, margin: options.margin, confirm: options.confirm }
   _serving = serving.begin()
-  with saved_state.Store = database.open_in(options.data.path()), LiveBars = Bars.new() {
+  with saved_state.Store = database.open_in(options.data.path()),
+      LiveBars = Bars.new(),
+      LiveMesh = Mesh.new() {
     was_told_to_stop = database.upkeep().run(() => run(options.listen, policy))
     if was_told_to_stop { 0 } else { io.report(1, "adviser: the socket failed") }
   }

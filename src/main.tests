@@ -7,12 +7,15 @@ import server/scenarios {
 }
 import ./channels { Band, Channel, Span, Width, exists }
 import ./helpers { eu_table, ghz_2_4, ghz_5, ghz_6, neighbor, network }
-import ./scan { Neighbor }
+import ./scan { Neighbor, Scan }
 
 with scenarios
 
+const required: List<Text> = [
+  "--listen", "127.0.0.1:8090", "--region", "region.json", "--data", "data",
+]
+
 fn with_server(flags: [Text] = [], region: [u8] = eu_table, scenario: fn()) {
-  required: List<Text> = ["--listen", "127.0.0.1:8090", "--region", "region.json", "--data", "data"]
   scenarios.run(main, settings: required + flags, files: [("region.json", region)], scenario)
 }
 
@@ -584,5 +587,134 @@ test "the server won't start with a bad table" {
     since = checkpoint()
     start([])
     expect since.exit_codes() == [2] and since.was_logged("bar_minutes")
+  })
+}
+
+const four_channels =
+  `{"bar_minutes":30,"choices":[{"band":"5","width":80,"numbers":[42,58,106,122]}]}`
+
+// Three radios, another network of A's, and a stranger's.
+const a: u8 = 0xa0
+const b: u8 = 0xb0
+const c: u8 = 0xc0
+const s: u8 = 0xff
+
+// A neighbor whose load is 500.
+fn heard(id: u8, number: u16) -> Neighbor { neighbor(id, ghz_5(number, 80), signal: -45, busy: 50) }
+
+fn scan_by(radio: u8, current: u16, neighbors: List<Neighbor> = []) -> Scan {
+  Scan { radio: network(radio), current: ghz_5(current, 80), max_width: 80, neighbors }
+}
+
+// A scan that calls for a move, since the radio shares its channel with a stranger.
+fn crowded(radio: u8, current: u16 = 42) -> Scan { scan_by(radio, current, [heard(s, current)]) }
+
+fn reply_to(id: Int, scan: Scan, from: Str = "hall") -> Text {
+  send("\{\"type\":\"scan\",\"id\":{id}," + json.encode(scan)[1..], from)
+}
+
+// Sends a scan, and returns its reply in short.
+fn told(id: Int, scan: Scan, from: Str = "hall") -> Text {
+  reply = json.parse(reply_to(id, scan, from))
+  score = reply.at("current").at("score").int()
+  kind = reply.at("type").text()
+  if reply.at("waiting").opt_int() is some(waiting) { return "{kind}, waiting {waiting}" }
+  if kind != "move" { return "{kind} ({score})" }
+  number = reply.at("target").at("channel").at("number").int()
+  new_score = reply.at("target").at("score").int()
+  reason = reply.at("reason").text()
+  "move to {number} for {reason} ({score} to {new_score})"
+}
+
+test "a named radio waits for three scans that call for a move, and then goes by the latest" {
+  with_server(region: four_channels, () => {
+    expect reply_to(1, crowded(a))
+      == `{"type":"stay","id":1,"current":{"channel":{"band":"5","number":42,"width":80},`
+        + `"score":53333,"sources":[{"bssid":"02:00:00:00:00:ff",`
+        + `"channel":{"band":"5","number":42,"width":80},"load":500}]},"waiting":2}`
+    expect told(2, crowded(a)) == "stay, waiting 1"
+    expect told(3, scan_by(a, 42, [heard(s, 42), heard(b, 58)]))
+      == "move to 106 for gain (53333 to 80000)"
+    expect told(4, crowded(a)) == "move to 58 for gain (53333 to 80000)"
+  })
+}
+
+test "a row is broken by a quiet scan, another channel or a restart" {
+  with_server(region: four_channels, () => {
+    expect told(1, crowded(a)) == "stay, waiting 2"
+    expect told(2, crowded(a)) == "stay, waiting 1"
+    expect told(3, scan_by(a, 42)) == "stay (80000)"
+    expect told(4, crowded(a)) == "stay, waiting 2"
+    expect told(5, crowded(a, 58)) == "stay, waiting 2"
+    start([])
+    expect told(6, crowded(a, 58)) == "stay, waiting 2"
+  })
+}
+
+test "a row isn't touched by time, or by an unnamed or invalid scan" {
+  with_server(region: four_channels, () => {
+    expect told(1, crowded(a)) == "stay, waiting 2"
+    expect told(2, Scan { ..crowded(a), radio: none, own: [network(a)] })
+      == "move to 58 for gain (53333 to 80000)"
+    misspelled = json.encode(scan_by(a, 42)).replace(`"own"`, `"owned"`)
+    expect type_of(send(`{"type":"scan","id":3,` + misspelled[1..])) == "invalid"
+    wait(5m)
+    move_clock(24h)
+    expect told(4, crowded(a)) == "stay, waiting 1"
+  })
+}
+
+test "a radio that has to leave its channel never waits, and its row is broken" {
+  with_server(region: four_channels.replace("30", "1"), () => {
+    expect told(1, crowded(b, 138)) == "move to 42 for not_in_table (53333 to 80000)"
+
+    expect told(1, crowded(a)) == "stay, waiting 2"
+    expect report_radar(ghz_5(36)) == "barred"
+    expect told(2, crowded(a)) == "move to 58 for radar (53333 to 80000)"
+    for channel in [ghz_5(52), ghz_5(114, 160)] { expect report_radar(channel) == "barred" }
+    expect told(3, crowded(a)) == "no_channel (53333)"
+
+    wait(1m)
+    expect told(4, crowded(a)) == "stay, waiting 2"
+  })
+}
+
+test "--confirm sets how many scans have to call for a move" {
+  confirm = each(1, 2, 100)
+  with_server(["--confirm", "{confirm}"], four_channels, () => {
+    for id in 1..confirm {
+      expect told(id, crowded(a)) == "stay, waiting {confirm - id}"
+    }
+
+    for id in confirm..confirm + 3 {
+      expect told(id, crowded(a)) == "move to 58 for gain (53333 to 80000)"
+    }
+  })
+}
+
+test "the server won't start with any other --confirm" {
+  confirm = each("0", "101", "-1", "2.5", "three", "")
+  with_server(() => {
+    send_sigterm()
+    since = checkpoint()
+    start(required + ["--confirm", confirm])
+    expect since.exit_codes() == [2] and since.was_logged("--confirm")
+  })
+}
+
+// Each is a radio whose number is from `first` on, and hears nobody.
+fn let_others_scan(count: Int, first: Int = 0) {
+  for radio in first..first + count { expect told(1, scan_by(u8(radio), 122)) == "stay (80000)" }
+}
+
+test "64 radios are remembered, and a 65th displaces the one whose last scan is oldest" {
+  with_server(region: four_channels, () => {
+    expect told(1, crowded(a)) == "stay, waiting 2"
+    let_others_scan(63)
+    kitchen = json.encode(scan_by(b, 42)).replace("{network(b)}", "kitchen")
+    expect type_of(send(`{"type":"scan","id":1,` + kitchen[1..])) == "invalid"
+    expect told(2, crowded(a)) == "stay, waiting 1"
+    let_others_scan(64, first: 63)
+    expect told(3, crowded(a)) == "stay, waiting 2"
   })
 }

@@ -1,9 +1,11 @@
 // Receives datagrams, and answers each in a task of its own.
 import net
 import tasks
-import ./advice { Margin, advise }
+import ./advice { Advice, advise }
 import ./bars
 import ./channels { Channel }
+import ./mesh { LiveMesh }
+import ./policy { Policy }
 import ./protocol { Answer, Bar, Problem }
 import ./region { Region }
 import ./saved_bars
@@ -11,7 +13,6 @@ import ./scan { Scan }
 
 const max_open_requests = 64
 
-pub data Policy { region: Region, margin: Margin }
 data Datagram { sender: net.Peer, bytes: List<u8> }
 
 // Returns when it's canceled, or if the socket fails.
@@ -59,8 +60,11 @@ fn reply_to(socket: net.Socket, policy: Policy, datagram: Datagram) {
 
 // Whether `given` is the advice for a scan, by the bars that were in force as it was answered.
 spec fn is_advice(given: Answer, scan: Scan, policy: Policy) -> Bool {
-  last bars.barred_now returned barred
-    and given.advice() == advise(scan, policy.region, barred, policy.margin)
+  last bars.barred_now returned barred and match scan.radio {
+    none => given.advice() == advise(scan, policy.region, barred, policy.margin)
+    some(name) => last LiveMesh.advise(name, scan, policy, barred) returned advised
+      and given.advice() == advised
+  }
 }
 
 fn answer(policy: Policy, datagram: [u8]) -> Answer {
@@ -77,8 +81,16 @@ fn answer(policy: Policy, datagram: [u8]) -> Answer {
 
   request = protocol.read_request(datagram) catch e { return :invalid(Problem { message: "{e}" }) }
   match request {
-    :scan(scan) => Answer.of(advise(scan, policy.region, bars.barred_now(), policy.margin))
+    :scan(scan) => Answer.of(advice_for(scan, policy))
     :radar(report) => bar_channel(report.channel, policy.region)
+  }
+}
+
+fn advice_for(scan: Scan, policy: Policy) -> Advice {
+  barred = bars.barred_now()
+  match scan.radio {
+    none => advise(scan, policy.region, barred, policy.margin)
+    some(name) => LiveMesh.advise(name, scan, policy, barred)
   }
 }
 
