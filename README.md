@@ -46,6 +46,8 @@ A scan without `radio` is answered by itself, and leaves nothing remembered. One
 
 **Confirmed moves.** A scan *calls for a move* if its answer would be `move` for `gain`. The move is only advised once `--confirm` of the radio's scans in a row, all with the same `current`, have called for one, and its target is the latest scan's. Until then the reply is `stay`, with `waiting`. Any other scan from that radio breaks the row. `no_channel`, and moves for `radar` or `not_in_table`, never wait.
 
+**Resent scans.** A scan with the same `radio` and `id` as that radio's last one takes its place in the row, and is answered afresh. So **each new scan needs a new `id`**: a radio that always sends the same one is kept waiting for good. Resend only the latest scan, since an older one counts as new.
+
 **Memory.** The server remembers the 64 radios that scanned last, until it restarts. An `invalid` request changes nothing, and nor does setting the date.
 
 ## Scores

@@ -26,14 +26,14 @@ data Options is cli.Cli {
 }
 
 // Every request is answered by the operator's table and options.
-claim before server.answer(policy, _) {
+claim before server.answer(policy, _, _) {
   any cli.read<Options> returned options {
     policy.margin == options.margin and policy.confirm == options.confirm
   } and any settings.json_file<Region> returned region { policy.region == region }
 }
 
 // None is answered until the saved bars are back, each for the table's whole time.
-claim before server.answer(policy, _) {
+claim before server.answer(policy, _, _) {
   any saved_bars.restore(duration) returned _ {
     duration.seconds() == 60 * policy.region.bar_minutes
   }

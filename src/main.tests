@@ -718,3 +718,44 @@ test "64 radios are remembered, and a 65th displaces the one whose last scan is 
     expect told(3, crowded(a)) == "stay, waiting 2"
   })
 }
+
+test "a resent scan doesn't add to the row" {
+  with_server(region: four_channels, () => {
+    move = "move to 58 for gain (53333 to 80000)"
+    expect [1, 2, 2, 3, 4].map(id => told(id, crowded(a)))
+      == ["stay, waiting 2", "stay, waiting 1", "stay, waiting 1", move, move]
+  })
+}
+
+test "a resent scan takes the last one's place, whatever each of them called for" {
+  first_copy = each(scan_by(a, 42), crowded(a), crowded(a, 58))
+  with_server(region: four_channels, () => {
+    expect told(1, crowded(a)) == "stay, waiting 2"
+    _ = told(2, first_copy)
+    expect told(2, crowded(a)) == "stay, waiting 1"
+    expect told(2, crowded(a, 58)) == "stay, waiting 2"
+    expect told(2, scan_by(a, 42)) == "stay (80000)"
+    expect told(3, crowded(a)) == "stay, waiting 2"
+  })
+}
+
+test "only the id of the same radio's last scan marks a resent one" {
+  with_server(region: four_channels, () => {
+    expect told(0, crowded(a)) == "stay, waiting 2"
+    expect told(1, crowded(b)) == "stay, waiting 2"
+    expect told(1, crowded(a)) == "stay, waiting 1"
+    expect told(1, crowded(b), from: "attic") == "stay, waiting 2"
+    expect told(0, crowded(a)) == "move to 58 for gain (53333 to 80000)"
+  })
+}
+
+test "a resent scan keeps its radio from being the oldest" {
+  with_server(region: four_channels, () => {
+    for radio in [a, b] { expect told(1, crowded(radio)) == "stay, waiting 2" }
+    let_others_scan(62)
+    expect told(1, crowded(a)) == "stay, waiting 2"
+    let_others_scan(1, first: 62)
+    expect told(2, crowded(a)) == "stay, waiting 1"
+    expect told(2, crowded(b)) == "stay, waiting 2"
+  })
+}

@@ -3,6 +3,7 @@ import ./advice { Advice, Stay }
 import ./bssid { Bssid }
 import ./channels { Channel }
 import ./policy { Policy }
+import ./protocol { RequestId }
 import ./row { Row }
 import ./scan { Scan }
 
@@ -22,16 +23,18 @@ pub fn Mesh.new() -> Mesh { Mesh {} }
 pub fn Mesh.advise(
   edit self,
   name: Bssid,
+  id: RequestId,
   scan: Scan,
   policy: Policy,
   barred: [Channel],
 ) -> Advice {
   proposed = advice.advise(scan, policy.region, barred, policy.margin)
   calls_for_move = proposed is :move(move) and move.reason is :gain
-  row = @row_of(name).then(if calls_for_move { scan.current } else { none })
+  var row = @row_of(name)
+  row.add(id, if calls_for_move { scan.current } else { none })
   @remember(Radio { name, row })
-  if proposed is :move(move) and calls_for_move and row.size < policy.confirm {
-    return :stay(Stay { current: move.current, waiting: policy.confirm - row.size })
+  if proposed is :move(move) and calls_for_move and row.size() < policy.confirm {
+    return :stay(Stay { current: move.current, waiting: policy.confirm - row.size() })
   }
 
   proposed

@@ -6,7 +6,7 @@ import ./bars
 import ./channels { Channel }
 import ./mesh { LiveMesh }
 import ./policy { Policy }
-import ./protocol { Answer, Bar, Problem }
+import ./protocol { Answer, Bar, Problem, RequestId }
 import ./region { Region }
 import ./saved_bars
 import ./scan { Scan }
@@ -42,8 +42,11 @@ fn reply_to(socket: net.Socket, policy: Policy, datagram: Datagram) {
   claim before Udp.reply(_, to, bytes) {
     to == datagram.sender
       and protocol.request_id(datagram.bytes) is some(id)
-      and any answer(by, asked) returned given {
-        by == policy and asked == datagram.bytes and bytes == protocol.write_reply(id, given).bytes
+      and any answer(by, under, asked) returned given {
+        by == policy
+          and under == id
+          and asked == datagram.bytes
+          and bytes == protocol.write_reply(id, given).bytes
       }
   }
 
@@ -52,25 +55,25 @@ fn reply_to(socket: net.Socket, policy: Policy, datagram: Datagram) {
   claim never uses network except [Udp.reply]
 
   id = protocol.request_id(datagram.bytes) else return
-  reply = protocol.write_reply(id, answer(policy, datagram.bytes))
+  reply = protocol.write_reply(id, answer(policy, id, datagram.bytes))
 
   // If the reply is lost, here or on the way, the client asks again.
   _ = Udp.reply(socket, datagram.sender, reply)
 }
 
 // Whether `given` is the advice for a scan, by the bars that were in force as it was answered.
-spec fn is_advice(given: Answer, scan: Scan, policy: Policy) -> Bool {
+spec fn is_advice(given: Answer, id: RequestId, scan: Scan, policy: Policy) -> Bool {
   last bars.barred_now returned barred and match scan.radio {
     none => given.advice() == advise(scan, policy.region, barred, policy.margin)
-    some(name) => last LiveMesh.advise(name, scan, policy, barred) returned advised
+    some(name) => last LiveMesh.advise(name, id, scan, policy, barred) returned advised
       and given.advice() == advised
   }
 }
 
-fn answer(policy: Policy, datagram: [u8]) -> Answer {
+fn answer(policy: Policy, id: RequestId, datagram: [u8]) -> Answer {
   claim if protocol.read_request(datagram) returns request {
     match request {
-      :scan(scan) => is_advice(result, scan, policy) and bars.bar_from_now never called
+      :scan(scan) => is_advice(result, id, scan, policy) and bars.bar_from_now never called
       :radar(report) => any bar_channel(channel, region) returned given {
         channel == report.channel and region == policy.region and given == result
       }
@@ -81,16 +84,16 @@ fn answer(policy: Policy, datagram: [u8]) -> Answer {
 
   request = protocol.read_request(datagram) catch e { return :invalid(Problem { message: "{e}" }) }
   match request {
-    :scan(scan) => Answer.of(advice_for(scan, policy))
+    :scan(scan) => Answer.of(advice_for(id, scan, policy))
     :radar(report) => bar_channel(report.channel, policy.region)
   }
 }
 
-fn advice_for(scan: Scan, policy: Policy) -> Advice {
+fn advice_for(id: RequestId, scan: Scan, policy: Policy) -> Advice {
   barred = bars.barred_now()
   match scan.radio {
     none => advise(scan, policy.region, barred, policy.margin)
-    some(name) => LiveMesh.advise(name, scan, policy, barred)
+    some(name) => LiveMesh.advise(name, id, scan, policy, barred)
   }
 }
 
