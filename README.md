@@ -44,11 +44,13 @@ A **radar** report bars its channel for every access point. A **scan** is from o
 ## Named radios
 A scan without `radio` is answered by itself, and leaves nothing remembered. One with it is advised as part of the mesh.
 
-**Confirmed moves.** A scan *calls for a move* if its answer would be `move` for `gain`. The move is only advised once `--confirm` of the radio's scans in a row, all with the same `current`, have called for one, and its target is the latest scan's. Until then the reply is `stay`, with `waiting`. Any other scan from that radio breaks the row. `no_channel`, and moves for `radar` or `not_in_table`, never wait.
+**Moves under way.** When a named radio is told to move, for any reason, that move is under way for two minutes, or until the radio's next scan. In other named radios' scans in that band, a neighbor that was in the mover's `own` then counts on the target, with the signal and busy time that it was heard at, and `sources` show it there. A mover that a scan doesn't list adds nothing. A move doesn't count while any part of its target is barred, and of several with the same BSSID, the latest decides.
 
-**Resent scans.** A scan with the same `radio` and `id` as that radio's last one takes its place in the row, and is answered afresh. So **each new scan needs a new `id`**: a radio that always sends the same one is kept waiting for good. Resend only the latest scan, since an older one counts as new.
+**Confirmed moves.** A scan *calls for a move* if, with those moves counted, its answer would be `move` for `gain`. The move is only advised once `--confirm` of the radio's scans in a row, all with the same `current`, have called for one, and its target is the latest scan's. Until then the reply is `stay`, with `waiting`. Any other scan from that radio breaks the row. `no_channel`, and moves for `radar` or `not_in_table`, never wait.
 
-**Memory.** The server remembers the 64 radios that scanned last, until it restarts. An `invalid` request changes nothing, and nor does setting the date.
+**Resent scans.** A scan with the same `radio` and `id` as that radio's last one takes its place in the row, and is answered afresh, by the bars and moves in force now. A `move` starts its two minutes again. So **each new scan needs a new `id`**: a radio that always sends the same one is kept waiting for good. Resend only the latest scan, since an older one counts as new.
+
+**Memory.** The server remembers the rows and moves of the 64 radios that scanned last, until it restarts. An `invalid` request changes nothing, and nor does setting the date. Scans that arrive together are answered one after another.
 
 ## Scores
 `current` and `target` each have a `channel`, its `score`, and as `sources` the three neighbors, at most, with the heaviest `load` on it. A load is in thousandths of the air time, rounded up, and is the product of:

@@ -44,7 +44,7 @@ fn permitted_channels(scan: Scan, region: Region, barred: [Channel]) -> List<Cha
   })
 }
 
-fn is_barred(channel: Channel, barred: [Channel]) -> Bool {
+pub fn is_barred(channel: Channel, barred: [Channel]) -> Bool {
   barred.any(bar => channel.overlaps(bar))
 }
 

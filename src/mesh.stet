@@ -1,7 +1,8 @@
 // What's remembered of the named radios, and the advice that depends on it.
 import ./advice { Advice, Stay }
 import ./bssid { Bssid }
-import ./channels { Channel }
+import ./channels { Band, Channel }
+import ./moves { MoveUnderWay, after_moves }
 import ./policy { Policy }
 import ./protocol { RequestId }
 import ./row { Row }
@@ -9,7 +10,7 @@ import ./scan { Scan }
 
 const max_radios = 64
 
-data Radio { name: Bssid, row: Row }
+data Radio { name: Bssid, row: Row, move: MoveUnderWay? }
 
 // The radios are in the order of their last scans, oldest first.
 pub shared type Mesh { radios: List<Radio> = [] }
@@ -27,17 +28,41 @@ pub fn Mesh.advise(
   scan: Scan,
   policy: Policy,
   barred: [Channel],
+  now: MonotonicTime,
 ) -> Advice {
-  proposed = advice.advise(scan, policy.region, barred, policy.margin)
-  calls_for_move = proposed is :move(move) and move.reason is :gain
+  expected = after_moves(scan, @moves_of_others(name, scan.current.band, barred, now))
+  proposed = advice.advise(expected, policy.region, barred, policy.margin)
   var row = @row_of(name)
-  row.add(id, if calls_for_move { scan.current } else { none })
-  @remember(Radio { name, row })
-  if proposed is :move(move) and calls_for_move and row.size() < policy.confirm {
-    return :stay(Stay { current: move.current, waiting: policy.confirm - row.size() })
+  row.add(id, if calls_for_move(proposed) { scan.current } else { none })
+  given = confirmed(proposed, policy.confirm - row.size())
+  move = if given is :move(told) { MoveUnderWay.new(scan, told.target.channel, now) } else { none }
+  @remember(Radio { name, row, move })
+  given
+}
+
+fn calls_for_move(proposed: Advice) -> Bool { proposed is :move(move) and move.reason is :gain }
+
+// Holds back a move for gain while more scans are needed.
+fn confirmed(take proposed: Advice, scans_needed: Int) -> Advice {
+  if proposed is :move(move) and move.reason is :gain and scans_needed > 0 {
+    return :stay(Stay { current: move.current, waiting: scans_needed })
   }
 
   proposed
+}
+
+// In the order that they were advised.
+fn Mesh.moves_of_others(
+  self,
+  name: Bssid,
+  band: Band,
+  barred: [Channel],
+  now: MonotonicTime,
+) -> List<MoveUnderWay> {
+  @radios.filter_map(radio => {
+    move = try radio.move
+    if radio.name != name and move.counts(band, barred, now) { move } else { none }
+  })
 }
 
 fn Mesh.row_of(self, name: Bssid) -> Row {

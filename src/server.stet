@@ -61,19 +61,13 @@ fn reply_to(socket: net.Socket, policy: Policy, datagram: Datagram) {
   _ = Udp.reply(socket, datagram.sender, reply)
 }
 
-// Whether `given` is the advice for a scan, by the bars that were in force as it was answered.
-spec fn is_advice(given: Answer, id: RequestId, scan: Scan, policy: Policy) -> Bool {
-  last bars.barred_now returned barred and match scan.radio {
-    none => given.advice() == advise(scan, policy.region, barred, policy.margin)
-    some(name) => last LiveMesh.advise(name, id, scan, policy, barred) returned advised
-      and given.advice() == advised
-  }
-}
-
 fn answer(policy: Policy, id: RequestId, datagram: [u8]) -> Answer {
   claim if protocol.read_request(datagram) returns request {
     match request {
-      :scan(scan) => is_advice(result, id, scan, policy) and bars.bar_from_now never called
+      :scan(scan) => bars.bar_from_now never called
+        and any advice_for(under, asked, by) returned given {
+          under == id and asked == scan and by == policy and result.advice() == given
+        }
       :radar(report) => any bar_channel(channel, region) returned given {
         channel == report.channel and region == policy.region and given == result
       }
@@ -90,10 +84,18 @@ fn answer(policy: Policy, id: RequestId, datagram: [u8]) -> Answer {
 }
 
 fn advice_for(id: RequestId, scan: Scan, policy: Policy) -> Advice {
+  // It goes by the bars that were in force as it was answered.
+  claim last bars.barred_now returned in_force and match scan.radio {
+    none => result == advise(scan, policy.region, in_force, policy.margin)
+    some(name) => last Clock.monotonic returned now
+      and last LiveMesh.advise(name, id, scan, policy, in_force, now) returned given
+      and result == given
+  }
+
   barred = bars.barred_now()
   match scan.radio {
     none => advise(scan, policy.region, barred, policy.margin)
-    some(name) => LiveMesh.advise(name, id, scan, policy, barred)
+    some(name) => LiveMesh.advise(name, id, scan, policy, barred, Clock.monotonic())
   }
 }
 
