@@ -1,4 +1,5 @@
 // The mesh is compared with a slow model, which keeps every scan and works from the rules' words.
+import random
 import ./channels { Span }
 import ./helpers { ghz_2_4, ghz_5, neighbor, network }
 import ./region { Region }
@@ -82,68 +83,53 @@ const small_table = Region {
   ],
 }
 
-// Scans are mostly from the first, so that rows get long.
-const currents = [
-  ghz_5(42, 80),
-  ghz_5(42, 80),
-  ghz_5(42, 80),
-  ghz_5(58, 80),
-  ghz_5(144),
-  ghz_2_4(6),
-]
-
+// Scans are mostly from one channel, so that rows get long.
+const currents = List.filled(5, ghz_5(42, 80)) + [ghz_5(58, 80), ghz_5(144), ghz_2_4(6)]
 const heard_on: List<Span> = [ghz_5(42, 80), ghz_5(58, 80), ghz_5(36), ghz_2_4(6)]
 const radars = [ghz_5(48), ghz_5(52), ghz_5(100)]
 
-// Networks 0 to 2 are the radios, and any of them may own any network.
-type Name = u8 where it < 3
-type Network = u8 where it < 4
-type Listing { id: Network, on: u8, is_faint: Bool }
-type Sent { name: Name, id: Bool, current: u8, owns: Network?, hears: List<Listing> }
-
-fn Sent.scan(self) -> Scan {
-  listed = @hears.map(listing => {
-    signal: i8 = if listing.is_faint { -80 } else { -45 }
-    neighbor(listing.id, heard_on[listing.on % heard_on.size], signal, busy: 50)
+// Networks 0 to 2 are the radios, and any of them may own or hear any of 0 to 4.
+fn random_scan(edit rng: random.Rng) -> Scan {
+  neighbors = List.filled_by(rng.below(6), _ => {
+    id = u8(rng.below(5))
+    channel = heard_on[rng.below(heard_on.size)]
+    neighbor(id, channel, signal: i8(-45 - 20 * rng.below(3)), busy: 50 * rng.below(3))
   })
 
   Scan {
-    radio: network(@name),
-    current: currents[@current % currents.size],
+    radio: network(u8(rng.below(3))),
+    current: currents[rng.below(currents.size)],
     max_width: 80,
-    own: if @owns is some(id) { [network(id)] } else { [] },
-    neighbors: listed + [neighbor(9, ghz_5(42, 80), busy: 20)],
+    own: List.filled_by(rng.below(3), _ => network(u8(rng.below(5)))),
+    neighbors,
   }
 }
 
-type Step =
-  | round(List<Sent>)
-  | pause(is_just_short: Bool)
-  | toggle_bar(u8)
-  | crowd(fills_memory: Bool)
+// With the three radios, these nearly fill the memory, fill it or overflow it.
+fn random_crowd(edit rng: random.Rng) -> List<Scan> {
+  List.filled_by(60 + rng.below(5), i => {
+    Scan { radio: network(u8(100 + i)), current: ghz_2_4(1), max_width: 20, neighbors: [] }
+  })
+}
 
-type Steps = List<Step> where it.size <= 12
-type Few = Int where 1 <= it <= 3
-
-test "the mesh agrees with a log of every scan" (steps: Steps, confirm: Few) {
-  policy = Policy { region: small_table, margin: 20, confirm }
+// The steps come from a seed, since generated lists are too short for moves and rows to meet.
+test "the mesh agrees with a log of every scan" (seed: u32) {
+  var rng = random.new(seed)
+  policy = Policy { region: small_table, margin: 20, confirm: 1 + rng.below(4) }
   var mesh = Mesh.new(), model = Model {}, barred = List<Channel>(), now = Clock.monotonic()
-  for step in steps {
-    var scans = List<(Int, Scan)>()
-    match step {
-      :round(round) => scans = round.map(sent => (if sent.id { 1 } else { 0 }, sent.scan()))
-      :pause(is_just_short) => now += if is_just_short { 1m - 1ms } else { 1m }
-      :toggle_bar(which) => {
-        bar = radars[which % radars.size]
-        if barred.has(bar) { barred.retain(other => other != bar) } else { barred.push(bar) }
-      }
-      :crowd(fills_memory) => scans = List.filled_by(if fills_memory { 63 } else { 62 }, i => {
-        (0, Scan { radio: network(u8(100 + i)), current: ghz_2_4(1), max_width: 20, neighbors: [] })
-      })
+  for _ in 0..150 {
+    var scans = List<Scan>()
+    match rng.below(100) {
+      0 => scans = random_crowd(edit rng)
+      1..=10 => barred = radars.filter(_ => rng.below(4) == 0)
+      11..=20 => now += 1m
+      21..=25 => now += 1m - 1ms
+      else => scans = [random_scan(edit rng)]
     }
 
-    for (id, scan) in scans {
+    for scan in scans {
       name = scan.radio else panic("every scan here is named")
+      id = rng.below(3)
       expect mesh.advise(name, id, scan, policy, barred, now)
         == model.answer(name, id, scan, policy, barred, now)
     }
