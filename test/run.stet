@@ -1,4 +1,4 @@
-// Tries the built server on real sockets: the largest scan, many access points, and a kill.
+// Tries the built server on real sockets: the largest scans, many access points, and a kill.
 import exec
 import io
 import json
@@ -26,18 +26,36 @@ fn start_server(port: net.Port) -> exec.Child {
   server
 }
 
+fn network(n: Int) -> Text {
+  json.quote("02:00:00:00:{(n / 256).hex(2)}:{(n % 256).hex(2)}")
+}
+
+fn start_of_scan(radio: Int?) -> Text {
+  `{"type":"scan","id":2,"max_width":80,"current":{"band":"5","number":58,"width":80},`
+    + if radio is some(n) { "\"radio\":\"06:00:00:00:00:{n.hex(2)}\"," } else { "" }
+}
+
 // A scan from channel 58, with as many neighbors as fit in `size` bytes. They're all on channel 36.
-fn scan_of_size(size: Int) -> Text {
-  var scan: Text = `{"type":"scan","id":2,"max_width":80,"current":{"band":"5","number":58,"width":80},"neighbors":[`
+fn scan_of_size(size: Int, radio: Int? = none) -> Text {
+  var scan = start_of_scan(radio) + `"neighbors":[`
   for n in 0..65_536 {
     listing = (if n == 0 { "" } else { "," })
-      + "\{\"bssid\":\"02:00:00:00:{(n / 256).hex(2)}:{(n % 256).hex(2)}\","
+      + "\{\"bssid\":{network(n)},"
       + `"channel":{"band":"5","number":36,"width":20},"signal":-60,"busy":30}`
     if scan.size + listing.size + 2 > size { break }
     scan.add(listing)
   }
 
   (scan + "]}").pad_end(size)
+}
+
+// A scan from channel 58 that hears a stranger on 36, and owns as many networks as fit.
+fn scan_owning_most(radio: Int) -> Text {
+  start = start_of_scan(radio)
+    + `"neighbors":[{"bssid":"0a:00:00:00:00:00","channel":{"band":"5","number":36,"width":20},`
+    + `"signal":-60,"busy":30}],"own":[`
+  count = (largest_datagram - start.size - 1) / (network(0).size + 1)
+  start + List.filled_by(count, n => network(n)).join(",") + "]}"
 }
 
 fn ask(port: net.Port, request: Str) -> json.Doc {
@@ -49,9 +67,9 @@ fn ask(port: net.Port, request: Str) -> json.Doc {
   json.parse(reply)
 }
 
-fn expect_move_from_radar(reply: json.Doc) {
+fn expect_move_from_radar(reply: json.Doc, target: Int = 106) {
   if reply.at("reason").text() != "radar" { panic("the bar was ignored") }
-  if reply.at("target").at("channel").at("number").int() != 106 { panic("wrong target") }
+  if reply.at("target").at("channel").at("number").int() != target { panic("wrong target") }
 }
 
 fn main() {
@@ -69,5 +87,14 @@ fn main() {
   second = start_server(port)
   scan = scan_of_size(6000)
   _ = tasks.map_index(1000, max_tasks: 8, _ => expect_move_from_radar(ask(port, scan)))
+
+  // The memory is filled with the largest moves, which take every neighbor from 36 to 106.
+  _ = tasks.map_index(
+    200,
+    max_tasks: 2,
+    n => expect_move_from_radar(ask(port, scan_owning_most(n))),
+  )
+  expect_move_from_radar(ask(port, scan_of_size(largest_datagram, radio: 200)), target: 42)
+  expect_move_from_radar(ask(port, scan_of_size(largest_datagram)))
   if exec.stop(second, :term, 10s) is not :exited(0) { panic("the server didn't stop cleanly") }
 }
