@@ -6,14 +6,21 @@ import ./scan { Neighbor, Scan }
 
 const time_to_move = 2m
 
-// `networks` is shared, since a radio can own thousands and each scan looks at every move.
-pub data MoveUnderWay { networks: Frozen<Set<Bssid>>, target: Channel, ends: MonotonicTime }
+// A radio can own thousands of networks, and each scan looks at every move. So they're shared, and
+// kept in a sorted list, which takes far less memory than a Set.
+pub type MoveUnderWay { networks: Frozen<List<Bssid>>, target: Channel, ends: MonotonicTime }
+  claim @networks.is_sorted()
 
 // The move of the radio that sent `scan`.
 pub fn MoveUnderWay.new(scan: Scan, target: Channel, now: MonotonicTime) -> MoveUnderWay {
-  var networks = Set.of(scan.own)
-  if scan.radio is some(name) { _ = networks.add(name) }
+  var networks = copy scan.own
+  if scan.radio is some(name) { networks.push(name) }
+  networks.sort()
   MoveUnderWay { networks: Frozen.of(networks), target, ends: now + time_to_move }
+}
+
+fn MoveUnderWay.takes_along(self, bssid: Bssid) -> Bool {
+  @networks.get(@networks.partition_point(network => network < bssid)) == bssid
 }
 
 pub fn MoveUnderWay.counts(self, band: Band, barred: [Channel], now: MonotonicTime) -> Bool {
@@ -28,7 +35,7 @@ pub fn after_moves(scan: Scan, moves: [MoveUnderWay]) -> Scan {
 // A listing in another band stays there, or it could outrank the one that counts.
 fn moved(listed: Neighbor, moves: [MoveUnderWay]) -> Neighbor {
   latest = moves.last_where(move => {
-    move.target.band == listed.channel.band and move.networks.has(listed.bssid)
+    move.target.band == listed.channel.band and move.takes_along(listed.bssid)
   }) else return listed
 
   Neighbor { ..listed, channel: latest.target }
