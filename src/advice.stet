@@ -25,7 +25,7 @@ pub spec fn Advice.recommended(self) -> Channel? {
   }
 }
 
-spec fn is_permitted(channel: Channel, scan: Scan, region: Region, barred: [Channel]) -> Bool {
+pub spec fn is_permitted(channel: Channel, scan: Scan, region: Region, barred: [Channel]) -> Bool {
   region.lists(channel)
     and channel.band == scan.current.band
     and channel.width <= scan.max_width

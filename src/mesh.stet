@@ -1,5 +1,5 @@
 // What's remembered of the named radios, and the advice that depends on it.
-import ./advice { Advice, Stay }
+import ./advice { Advice, Stay, is_permitted }
 import ./bssid { Bssid }
 import ./channels { Band, Channel }
 import ./moves { MoveUnderWay, after_moves }
@@ -30,6 +30,22 @@ pub fn Mesh.advise(
   barred: [Channel],
   now: MonotonicTime,
 ) -> Advice {
+  // A panic here would end the server.
+  claim never panics except [row.Streak.then]
+
+  // Whatever is remembered, not one MHz of a recommended channel is barred.
+  claim if result.recommended() is some(channel) {
+    every bar in barred {
+      every mhz: Int { not (channel.covers(mhz) and bar.covers(mhz)) }
+    }
+  }
+
+  // A permitted channel is recommended whenever there is one.
+  claim match result.recommended() {
+    some(channel) => is_permitted(channel, scan, policy.region, barred)
+    none => every channel: Channel { not is_permitted(channel, scan, policy.region, barred) }
+  }
+
   expected = after_moves(scan, @moves_of_others(name, scan.current.band, barred, now))
   proposed = advice.advise(expected, policy.region, barred, policy.margin)
   var row = @row_of(name)
