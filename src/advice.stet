@@ -48,7 +48,7 @@ pub fn is_barred(channel: Channel, barred: [Channel]) -> Bool {
   barred.any(bar => channel.overlaps(bar))
 }
 
-spec fn gain_exceeds_margin(scan: Scan, target: Channel, margin: Int) -> Bool {
+pub spec fn gain_exceeds_margin(scan: Scan, target: Channel, margin: Int) -> Bool {
   100 * score(target, scan.competitors()) > (100 + margin) * score(scan.current, scan.competitors())
 }
 
@@ -108,7 +108,7 @@ pub fn advise(scan: Scan, region: Region, barred: [Channel], margin: Margin) -> 
   // The scores and sources are those of this scan's competitors, and the reason is the true one.
   spec rated = rate(scan.current, scan.competitors())
   claim match result {
-    :stay(stay) => stay.current == rated
+    :stay(stay) => stay.current == rated and stay.waiting is none
     :move(move) => move.current == rated
       and move.target == rate(move.target.channel, scan.competitors())
       and is_true(move.reason, scan, region, barred)

@@ -1,11 +1,11 @@
 // What's remembered of the named radios, and the advice that depends on it.
-import ./advice { Advice, Stay, is_permitted }
+import ./advice { Advice, Stay, gain_exceeds_margin, is_permitted }
 import ./bssid { Bssid }
-import ./channels { Band, Channel }
+import ./channels { Channel }
 import ./moves { MoveUnderWay, after_moves }
 import ./policy { Policy }
 import ./protocol { RequestId }
-import ./row { Row }
+import ./row { Row, ends_with_calls }
 import ./scan { Scan }
 
 const max_radios = 64
@@ -14,6 +14,10 @@ data Radio { name: Bssid, row: Row, move: MoveUnderWay? }
 
 // The radios are in the order of their last scans, oldest first.
 pub shared type Mesh { radios: List<Radio> = [] }
+  claim @radios.size <= 64
+  claim every i, a in @radios {
+    every j, b in @radios { i == j or a.name != b.name }
+  }
 
 // A scan is answered and remembered in one call, so that no other scan can come in between.
 pub shared port LiveMesh = Mesh { advise }
@@ -46,7 +50,42 @@ pub fn Mesh.advise(
     none => every channel: Channel { not is_permitted(channel, scan, policy.region, barred) }
   }
 
-  expected = after_moves(scan, @moves_of_others(name, scan.current.band, barred, now))
+  // The scan is added to the radio's own, or replaces the last if it's resent. It calls for a move
+  // only if its channel is permitted, and another's gain is above the margin.
+  spec as_counted = (old self).with_moves(name, scan, barred, now)
+  spec shows_gain = is_permitted(scan.current, scan, policy.region, barred) and any other: Channel {
+    is_permitted(other, scan, policy.region, barred)
+      and gain_exceeds_margin(as_counted, other, policy.margin)
+  }
+
+  claim @row_of(name).last_id == id
+  claim @row_of(name).calls
+    == (old self).row_of(name).calls_before(id) + [if shows_gain { scan.current } else { none }]
+
+  // A permitted channel is left only after the set number of such scans in a row.
+  claim if result is :move(_) and is_permitted(scan.current, scan, policy.region, barred) {
+    ends_with_calls(@row_of(name).calls, policy.confirm, scan.current)
+  }
+
+  // Until then, the radio is told how many more are needed. Any other advice is the plain one.
+  spec plain = advice.advise(as_counted, policy.region, barred, policy.margin)
+  claim if shows_gain and not ends_with_calls(@row_of(name).calls, policy.confirm, scan.current) {
+    result is :stay(stay)
+      and plain is :move(held_back)
+      and stay.current == held_back.current
+      and stay.waiting is some(waiting)
+      and ends_with_calls(@row_of(name).calls, policy.confirm - waiting, scan.current)
+      and not ends_with_calls(@row_of(name).calls, policy.confirm - waiting + 1, scan.current)
+  } else {
+    result == plain
+  }
+
+  // The others are remembered as they were, except the oldest if there's no room for it.
+  spec others = (old @radios).filter(radio => radio.name != name)
+  claim @radios.last()?.name == name
+  claim identical(@radios[..@radios.size - 1], others[max(others.size - 63, 0)..])
+
+  expected = @with_moves(name, scan, barred, now)
   proposed = advice.advise(expected, policy.region, barred, policy.margin)
   var row = @row_of(name)
   row.add(id, if calls_for_move(proposed) { scan.current } else { none })
@@ -67,21 +106,23 @@ fn confirmed(take proposed: Advice, scans_needed: Int) -> Advice {
   proposed
 }
 
-// In the order that they were advised.
-fn Mesh.moves_of_others(
-  self,
-  name: Bssid,
-  band: Band,
-  barred: [Channel],
-  now: MonotonicTime,
-) -> List<MoveUnderWay> {
-  @radios.filter_map(radio => {
+// The scan, with the other radios' moves counted.
+fn Mesh.with_moves(self, name: Bssid, scan: Scan, barred: [Channel], now: MonotonicTime) -> Scan {
+  moves = @radios.filter_map(radio => {
     move = try radio.move
-    if radio.name != name and move.counts(band, barred, now) { move } else { none }
+    if radio.name != name and move.counts(scan.current.band, barred, now) { move } else { none }
   })
+
+  after_moves(scan, moves)
 }
 
 fn Mesh.row_of(self, name: Bssid) -> Row {
+  claim every radio in @radios {
+    if radio.name == name { identical(result, radio.row) }
+  }
+
+  claim (any radio in @radios { radio.name == name }) or result.calls.size == 0
+
   @radios.first_where(radio => radio.name == name)?.row else Row.new()
 }
 

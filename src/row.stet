@@ -2,26 +2,60 @@
 import ./channels { Channel }
 import ./protocol { RequestId }
 
-// `from` is the channel that the last scan called for a move from, or none if it didn't.
-data Streak { from: Channel? = none, scans: Size = 0 }
+// The channel that a scan called for a move from, or none if it didn't call for one.
+pub type Call = Channel?
 
-fn Streak.then(self, from: Channel?) -> Streak {
+// Whether each of the last `count` scans called for a move from `current`.
+pub spec fn ends_with_calls(calls: [Call], count: Int, current: Channel) -> Bool {
+  0 <= count <= calls.size and every at in calls.size - count..calls.size { calls[at] == current }
+}
+
+data Streak { from: Call = none, scans: Size = 0 }
+
+spec fn Streak.sums_up(self, calls: [Call]) -> Bool {
+  @from == (calls.last() else none) and match @from {
+    some(current) =>
+      ends_with_calls(calls, @scans, current) and not ends_with_calls(calls, @scans + 1, current)
+    none => @scans == 0
+  }
+}
+
+fn Streak.then(self, from: Call) -> Streak {
   if from is none { return Streak {} }
   Streak { from, scans: if from == @from { @scans + 1 } else { 1 } }
 }
 
 pub type Row {
-  last_id: RequestId? = none,
+  pub readonly last_id: RequestId? = none,
   before_last: Streak = Streak {},  // what a resent scan adds to
   streak: Streak = Streak {},
+  pub readonly calls: ProofOnly<List<Call>> = proof_only([]),  // one for each scan, oldest first
 }
+  claim (@last_id is none) == (@calls.size == 0)
+  claim @streak.sums_up(@calls)
+  claim if @calls.size > 0 { @before_last.sums_up(@calls[..@calls.size - 1]) }
 
 pub fn Row.new() -> Row { Row {} }
-pub fn Row.size(self) -> Size { @streak.scans }
 
-// Adds a scan, which takes the last one's place if it has the same id.
-pub fn Row.add(edit self, id: RequestId, from: Channel?) {
+pub fn Row.size(self) -> Size {
+  claim if @calls.last() is some(some(current)) {
+    ends_with_calls(@calls, result, current) and not ends_with_calls(@calls, result + 1, current)
+  }
+
+  @streak.scans
+}
+
+// The scans that one with this id follows. It takes the last one's place if it has the same id.
+pub spec fn Row.calls_before(self, id: RequestId) -> [Call] {
+  if @last_id == id { @calls[..@calls.size - 1] } else { @calls }
+}
+
+pub fn Row.add(edit self, id: RequestId, from: Call) {
+  claim @last_id == id and @calls == (old self).calls_before(id) + [from]
+
+  spec earlier = @calls_before(id)
   if @last_id != id { @before_last = @streak }
   @last_id = id
   @streak = @before_last.then(from)
+  @calls = proof_only(earlier + [from])
 }
