@@ -39,15 +39,18 @@ claim before server.answer(policy, _, _) {
   }
 }
 
-// All requests share one set of bars.
+// All requests share one set of bars, and one memory of the radios.
 claim before Bars.new { Bars.new never called }
+claim before Mesh.new { Mesh.new never called }
 
-// There's no way around the functions whose claims cover replies and bars.
+// There's no way around the functions whose claims cover replies, bars and radios.
 claim never uses network except [net.listen_udp, Udp.receive, server.reply_to]
 claim never uses Udp.reply except [server.reply_to]
 claim never uses LiveBars.bar except [bars.bar_from_now]
 claim never uses saved_state.Database.change except [saved_bars.save, saved_bars.reconcile]
 claim never uses bars.bar_from_now except [server.bar_channel, saved_bars.restore]
+claim never uses LiveMesh except [server.advice_for]
+claim never uses server.advice_for except [server.answer]
 
 // Returns true if it was told to stop, and false if the socket failed.
 fn run(address: net.Address, policy: Policy) -> Bool {

@@ -2,11 +2,11 @@
 import ./advice { Advice, Stay, gain_exceeds_margin, is_permitted }
 import ./bssid { Bssid }
 import ./channels { Channel }
-import ./moves { MoveUnderWay, after_moves }
+import ./moves { MoveUnderWay }
 import ./policy { Policy }
 import ./protocol { RequestId }
 import ./row { Row, ends_with_calls }
-import ./scan { Scan }
+import ./scan { Neighbor, Scan }
 
 const max_radios = 64
 
@@ -80,6 +80,18 @@ pub fn Mesh.advise(
     result == plain
   }
 
+  // The radio has a move under way exactly if it's told to move: with all that it owns, to that
+  // target, for two minutes.
+  claim @radios.last() is some(radio) and match radio.move {
+    some(under_way) => result is :move(told)
+      and under_way.target == told.target.channel
+      and under_way.ends == now + 120s
+      and every bssid: Bssid {
+        under_way.networks.has(bssid) == (scan.radio == bssid or scan.own.has(bssid))
+      }
+    none => result is not :move(_)
+  }
+
   // The others are remembered as they were, except the oldest if there's no room for it.
   spec others = (old @radios).filter(radio => radio.name != name)
   claim @radios.last()?.name == name
@@ -106,14 +118,57 @@ fn confirmed(take proposed: Advice, scans_needed: Int) -> Advice {
   proposed
 }
 
+// Whether this radio has a move that counts for a listing in a scan from the radio `name`.
+spec fn Radio.shifts(
+  self,
+  listed: Neighbor,
+  name: Bssid,
+  scan: Scan,
+  barred: [Channel],
+  now: MonotonicTime,
+) -> Bool {
+  @name != name
+    and @move is some(move)
+    and move.networks.has(listed.bssid)
+    and move.target.band == scan.current.band
+    and listed.channel.band == scan.current.band
+    and now < move.ends
+    and every bar in barred { not move.target.overlaps(bar) }
+}
+
+// A listing is on the target of the latest move that counts for it, or else where it was heard.
+// Nothing else about it changes.
+spec fn shows_moves(
+  counted: [Neighbor],
+  radios: [Radio],
+  name: Bssid,
+  scan: Scan,
+  barred: [Channel],
+  now: MonotonicTime,
+) -> Bool {
+  counted.size == scan.neighbors.size and every at, listed in scan.neighbors {
+    latest = radios.last_where(radio => radio.shifts(listed, name, scan, barred, now))
+    counted[at] == Neighbor { ..listed, channel: latest?.move?.target else listed.channel }
+  }
+}
+
 // The scan, with the other radios' moves counted.
 fn Mesh.with_moves(self, name: Bssid, scan: Scan, barred: [Channel], now: MonotonicTime) -> Scan {
-  moves = @radios.filter_map(radio => {
-    move = try radio.move
-    if radio.name != name and move.counts(scan.current.band, barred, now) { move } else { none }
-  })
+  claim result == Scan { ..scan, neighbors: result.neighbors }
+  claim shows_moves(result.neighbors, @radios, name, scan, barred, now)
 
-  after_moves(scan, moves)
+  // A later move overrides an earlier one.
+  var neighbors = copy scan.neighbors
+  for at, radio in @radios {
+    invariant shows_moves(neighbors, @radios[..at], name, scan, barred, now)
+
+    move = radio.move else continue
+    if radio.name != name and move.counts(scan.current.band, barred, now) {
+      neighbors = neighbors.map(listed => move.shift(listed))
+    }
+  }
+
+  Scan { ..scan, neighbors }
 }
 
 fn Mesh.row_of(self, name: Bssid) -> Row {

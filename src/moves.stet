@@ -6,9 +6,13 @@ import ./scan { Neighbor, Scan }
 
 const time_to_move = 2m
 
-// A radio can own thousands of networks, and each scan looks at every move. So they're shared, and
-// kept in a sorted list, which takes far less memory than a Set.
-pub type MoveUnderWay { networks: Frozen<List<Bssid>>, target: Channel, ends: MonotonicTime }
+// A radio can own thousands of networks, and each scan looks at every move. So they're kept
+// in a sorted list, which takes far less memory than a Set.
+pub type MoveUnderWay {
+  pub readonly networks: List<Bssid>,
+  pub readonly target: Channel,
+  pub readonly ends: MonotonicTime,
+}
   claim @networks.is_sorted()
 
 // The move of the radio that sent `scan`.
@@ -16,10 +20,12 @@ pub fn MoveUnderWay.new(scan: Scan, target: Channel, now: MonotonicTime) -> Move
   var networks = copy scan.own
   if scan.radio is some(name) { networks.push(name) }
   networks.sort()
-  MoveUnderWay { networks: Frozen.of(networks), target, ends: now + time_to_move }
+  MoveUnderWay { networks, target, ends: now + time_to_move }
 }
 
 fn MoveUnderWay.takes_along(self, bssid: Bssid) -> Bool {
+  claim result == @networks.has(bssid)
+
   @networks.get(@networks.partition_point(network => network < bssid)) == bssid
 }
 
@@ -27,16 +33,8 @@ pub fn MoveUnderWay.counts(self, band: Band, barred: [Channel], now: MonotonicTi
   @target.band == band and now < @ends and not is_barred(@target, barred)
 }
 
-// The scan as it would be once `moves` were made. They're in the order that they were advised.
-pub fn after_moves(scan: Scan, moves: [MoveUnderWay]) -> Scan {
-  Scan { ..scan, neighbors: scan.neighbors.map(listed => moved(listed, moves)) }
-}
-
 // A listing in another band stays there, or it could outrank the one that counts.
-fn moved(listed: Neighbor, moves: [MoveUnderWay]) -> Neighbor {
-  latest = moves.last_where(move => {
-    move.target.band == listed.channel.band and move.takes_along(listed.bssid)
-  }) else return listed
-
-  Neighbor { ..listed, channel: latest.target }
+pub fn MoveUnderWay.shift(self, listed: Neighbor) -> Neighbor {
+  if listed.channel.band != @target.band or not @takes_along(listed.bssid) { return listed }
+  Neighbor { ..listed, channel: @target }
 }

@@ -76,6 +76,12 @@ fn answer(policy: Policy, id: RequestId, datagram: [u8]) -> Answer {
     result is :invalid(_) and bars.bar_from_now never called
   }
 
+  // Nothing but a valid scan changes what's remembered, and it's only advised once.
+  claim advice_for.calls.size <= 1
+  claim before advice_for(_, asked, _) {
+    protocol.read_request(datagram) returns request and request == :scan(asked)
+  }
+
   request = protocol.read_request(datagram) catch e { return :invalid(Problem { message: "{e}" }) }
   match request {
     :scan(scan) => Answer.of(advice_for(id, scan, policy))
@@ -91,6 +97,9 @@ fn advice_for(id: RequestId, scan: Scan, policy: Policy) -> Advice {
       and last LiveMesh.advise(name, id, scan, policy, in_force, now) returned given
       and result == given
   }
+
+  // A named scan is remembered once, and any other not at all.
+  claim LiveMesh.advise.calls.size == if scan.radio is none { 0 } else { 1 }
 
   barred = bars.barred_now()
   match scan.radio {
