@@ -186,3 +186,36 @@ fn Mesh.remember(edit self, take radio: Radio) {
   if @radios.size == max_radios { _ = @radios.remove(0) }
   @radios.push(radio)
 }
+
+// Moves neither add a competitor nor hide one, and leave it the signal and busy time that it had.
+pub proof fn moves_keep_competitors(
+  mesh: Mesh,
+  name: Bssid,
+  scan: Scan,
+  barred: [Channel],
+  now: MonotonicTime,
+) {
+  spec counted = mesh.with_moves(name, scan, barred, now).competitors()
+  claim every heard in scan.competitors() {
+    any kept in counted {
+      kept.bssid == heard.bssid and kept.signal == heard.signal and kept.busy == heard.busy
+    }
+  }
+
+  claim every kept in counted {
+    any heard in scan.competitors() { kept.bssid == heard.bssid }
+  }
+}
+
+// With `repeats_change_no_advice`, this shows that repeats change nothing for a named radio either.
+pub proof fn moves_keep_repeats_alike(
+  mesh: Mesh,
+  name: Bssid,
+  a: Scan,
+  b: Scan,
+  barred: [Channel],
+  now: MonotonicTime,
+) {
+  require a.hears_same_as(b)
+  claim mesh.with_moves(name, a, barred, now).hears_same_as(mesh.with_moves(name, b, barred, now))
+}
