@@ -60,6 +60,17 @@ A scan without `radio` is answered by itself, and leaves nothing remembered. One
 
 A score is the radio's share of the channel in kHz: the width × 1000 / (1000 + the sum of the loads), rounded down. So a clear 40 MHz channel scores 40,000, as does 80 MHz shared with one close neighbor that's always busy.
 
+## Limits
+- Anyone who can reach the port can bar a channel, or scan in any radio's name.
+- An access point only learns of another's radar at its next scan.
+- Radios without names that scan in step can be sent to the same channel, again and again.
+- A restart starts each saved bar again, for the time that the table gives then. So lowering `bar_minutes` shortens it, and a router that restarts more often than `bar_minutes` never ends it.
+- At 20 MHz, any number in the band's range is taken for a channel. Check the table for typos, and report radar with its true width.
+- A radar report with an unknown or repeated field bars nothing. Only `barred` or `not_saved` means that the bar is in force.
+
+### If the saved data is damaged
+The server exits with code 4 at startup, and gives no advice. Move the `--data` folder aside, and start it again. The folder holds nothing but the bars, which are then lost. So first leave the server off for `bar_minutes`, or else report each recent radar again before any access point scans.
+
 ## What's proved and what's tested
 The proofs take the word of Stet's libraries, including its store. They say what an answer is, and don't rule out a panic in its place.
 
