@@ -32,7 +32,7 @@
 - Sources with the same load go in order of BSSID, and a neighbor with no load isn't one.
 - A radio's own channel, a radar's or the table's has to be at a standard center if it's 40 MHz or more. If not, the request is `invalid`, as it is for a `max_width` below the current width.
 - Radar can be reported on any channel, even one that isn't in the table. Each report starts the bar's time again.
-- A restart starts each saved bar's time again, since a router can't tell how long it was off. That time comes from the table as it is then. A bar stays saved for up to a minute after it ends, or longer if the disk is failing.
+- A bar stays saved for up to a minute after it ends, or longer if the disk is failing.
 - If the disk fills up, bars are still saved, in a reserve that's enough for about 18,000 reports. Once that's used up, or if the server starts on a full disk, reports get `not_saved` until there's room.
 - All replies wait while a bar is being synced to disk.
 - A datagram gets no reply unless it's JSON with an integer `id` and a `type` of `scan` or `radar`, and no field that's given twice. The largest holds about 650 neighbors.

@@ -64,7 +64,7 @@ A score is the radio's share of the channel in kHz: the width × 1000 / (1000 + 
 - Anyone who can reach the port can bar a channel, or scan in any radio's name.
 - An access point only learns of another's radar at its next scan.
 - Radios without names that scan in step can be sent to the same channel, again and again.
-- A restart starts each saved bar again, for the time that the table gives then. So lowering `bar_minutes` shortens it, and a router that restarts more often than `bar_minutes` never ends it.
+- A router can't tell how long it was off, so a restart starts each saved bar again, for the time that the table gives then. Lowering `bar_minutes` shortens it, and a router that restarts more often than `bar_minutes` never ends it.
 - At 20 MHz, any number in the band's range is taken for a channel. Check the table for typos, and report radar with its true width.
 - A radar report with an unknown or repeated field bars nothing. Only `barred` or `not_saved` means that the bar is in force.
 
@@ -72,10 +72,10 @@ A score is the radio's share of the channel in kHz: the width × 1000 / (1000 + 
 The server exits with code 4 at startup, and gives no advice. Move the `--data` folder aside, and start it again. The folder holds nothing but the bars, which are then lost. So first leave the server off for `bar_minutes`, or else report each recent radar again before any access point scans.
 
 ## What's proved and what's tested
-The proofs take the word of Stet's libraries, including its store. They say what an answer is, and don't rule out a panic in its place.
+The proofs take the word of Stet's libraries, including its store. They say what an answer is, and except where it's said below, don't rule out a panic in its place.
 
 ### Proved of the advice
-A channel is *permitted* if it's in the table, in the radio's band, no wider than `max_width`, and clear of every bar. For every scan, table, margin and list of bars:
+A channel is *permitted* if it's in the table, in the radio's band, no wider than `max_width`, and clear of every bar. For every scan without `radio`, and every table, margin and list of bars:
 - No MHz of a recommended channel is barred, whether the advice is to stay or to move. The claims have their own statement of each channel's frequencies, apart from the code's.
 - A recommended channel is permitted, and there's `no_channel` only if none is.
 - A move from a permitted channel is advised exactly when the gain exceeds the margin, and any move is to the best-scoring permitted channel.
@@ -83,19 +83,31 @@ A channel is *permitted* if it's in the table, in the radio's band, no wider tha
 - Each competing network counts exactly once, by its strongest listing. Repeating or reordering a scan's listings changes nothing in the advice.
 - Loads and scores follow the formulas above, and `sources` are the three heaviest loads, in order, with no network named twice.
 
+### Proved of named radios
+For every named scan, whatever is remembered:
+- No MHz of a recommended channel is barred. It's a permitted one, and there's `no_channel` only if none is.
+- The answer is the advice above, for the scan with the other radios' moves counted, except that a move for `gain` is `stay` with the right `waiting` until its row is long enough. No other advice has `waiting`.
+- A permitted channel is left only once the radio's last `--confirm` scans, all from that channel, have each shown a gain above the margin. A scan with the last one's `id` replaces it in that count.
+- A radio has a move under way exactly if its last answer was `move`. It's to that target, for two minutes, with the scan's `own` and `radio`.
+- A neighbor counts on the target of the latest move by another radio that owns it, is in that band, is under way and is clear of every bar. If there's none, it counts where it was heard. Moves add no competitor, hide none, and change no signal or busy time. Repeats still change nothing.
+- Other radios are remembered as they were, except that a 65th displaces the one whose last scan is oldest.
+- Working out the answer can't panic, short of a row of 2^56 scans.
+
 ### Proved of the server
 - Each request that's handled gets one reply, which is sent to its sender, and is written from its own id and answer. Nothing else is sent.
-- A scan's answer is that advice, by the table and margin that were read at startup, and by all the bars in force as it's answered.
+- A scan's answer is that advice, by the table and options that were read at startup, and by all the bars in force as it's answered.
+- All requests share one memory of the radios. A valid named scan is answered from it and recorded in it in one step, once, by the steady clock. No other request changes it.
 - A report bars its own channel and no other, for the table's whole time, before the wait for the disk. A later report never shortens a bar.
 - `barred` names that channel and that time, and is only the answer once the store has accepted the bar. `not_saved` is only the answer if saving failed.
 - No request is answered until each saved bar is back in force, for the table's whole time. Restoring them bars nothing else.
 - The cleanup of saved bars picks only those that had ended when it looked, and keeps one that's been saved again since. Unless the disk fails, it saves each bar in force that it found missing.
 
 ### Only tested
-- **The two ends of a request.** The proofs begin with a datagram that has been received, and take reading and writing JSON as they find them. So receiving, which datagrams count as requests, which requests are `invalid`, and the text of each reply are tested. So are reading the options and the table, and the default margin.
+- **The two ends of a request.** The proofs begin with a datagram that has been received, and take reading and writing JSON as they find them. So receiving, which datagrams count as requests, which requests are `invalid`, and the text of each reply are tested. So are reading the options and the table, and the defaults for `--margin` and `--confirm`.
 - **The standard.** Which wide channels exist, and that the frequencies in the claims are those of IEEE 802.11, are tested against values that were written out by hand. At 20 MHz, any number in the band's range is accepted.
 - **The table's order.** A tie is proved to go to the first of the table's channels as they were loaded. That loading keeps the file's order is tested.
 - **Bars over time.** The steps above are proved one by one. That together they keep a bar through restarts, power cuts, a failing disk, a change of date, and a report that races its removal, is tested on the running server in simulation. So is that an ended bar leaves the disk, that the cleanup removes no more than it picked, and that bars are still saved when other files have filled the disk.
-- **Size.** A script gives the built server the largest scan, a crowd and a kill.
+- **Named radios over time.** The steps above are proved one by one. Long runs of them are compared with a log of every scan. Scans that arrive together, a change of date, and that a restart forgets every radio, are tested on the running server in simulation.
+- **Size.** A script gives the built server the largest scans, a memory full of the largest moves, a crowd and a kill.
 
 Ranges in requests and in the table are checked at run time, as they're read. Nothing checks that the scores predict how real radios behave.

@@ -50,8 +50,8 @@ pub fn Mesh.advise(
     none => every channel: Channel { not is_permitted(channel, scan, policy.region, barred) }
   }
 
-  // The scan is added to the radio's own, or replaces the last if it's resent. It calls for a move
-  // only if its channel is permitted, and another's gain is above the margin.
+  // The scan follows the radio's earlier ones, or replaces the last if it's resent. It calls for a
+  // move exactly if its channel is permitted, and another's gain is above the margin.
   spec as_counted = (old self).with_moves(name, scan, barred, now)
   spec shows_gain = is_permitted(scan.current, scan, policy.region, barred) and any other: Channel {
     is_permitted(other, scan, policy.region, barred)
