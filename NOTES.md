@@ -1,7 +1,7 @@
 # Notes
 
 ## Open questions
-- **Should a late copy of an older scan count as a new scan?** A scan is only taken as resent if it has the `id` of the radio's last one. So if the ids 1, 2 and 1 arrive, that's a row of three, and the late copy hurries a move in spite of rule 9. Remembering every id in the row would close that, but a radio that takes turns with two ids would then never move.
+- **What if a network's listings disagree about its transmitter?** It has to count once (rule 4), so it takes the transmitter of its one listing that counts, and the others are ignored. If only a weaker listing says that it shares a radio, it counts apart from that radio's other networks. Joining every transmitter that any listing gives would close that, but one stale listing could then hide a real neighbor.
 
 ## What must always hold
 1. I'm never told to use a channel that overlaps a barred one anywhere across its width, not even by being told to stay.
@@ -12,8 +12,10 @@
 6. I'm told that there's no channel only when none is permitted, and a move is always to the best one.
 7. A neighbor can't keep me from getting advice by announcing an odd channel number.
 8. However close together my named radios scan, each is advised knowing where the others have just been sent.
-9. My named radio leaves a permitted channel only after the set number of scans in a row have each shown a gain above the margin, and resending a scan never hurries that.
+9. My named radio leaves a permitted channel only after the set number of scans in a row have each shown a gain above the margin, and resending its latest scan never hurries that.
 10. Nothing that's remembered ever keeps me on a barred channel, or sends me to one.
+11. A neighbor's radio weighs no more for announcing extra networks, so long as my scan says that they share it. It weighs what one of them does: the strongest, then the busiest, then the one with the lowest BSSID.
+12. A scan with no `transmitter` has each of its networks counted by itself.
 
 ## Other rules
 - The spec's answers are stay and move. When every channel is barred neither is safe, so there's a third, `no_channel`.
@@ -23,8 +25,9 @@
 - A radio leaves a barred channel, or one that isn't in the table, whatever the gain. If it's both, the reason is `radar`.
 - Of channels with the same score, the first in the table wins.
 - Channels that only touch at an edge don't overlap.
-- A neighbor is known by its BSSID, in upper or lower case. Of its listings the strongest counts, then the busiest, the widest and the highest numbered.
-- A move under way only shifts a listing that counts. So one of the mover's networks that's heard only in another band, or that's in the scanning radio's own `own`, still adds nothing.
+- A network is known by its BSSID, in upper or lower case. Of its listings the strongest counts, then the busiest, the widest and the highest numbered. After that, one with a transmitter other than itself counts, and then the one with the highest transmitter.
+- Transmitters aren't followed in a chain. If N1 gives T and N2 gives N1, those are two transmitters, and both networks count.
+- A move under way only shifts a listing that counts. So one of the mover's networks that's heard only in another band, that's in the scanning radio's own `own`, or that's passed over for another with its transmitter, still adds nothing.
 - A move whose target was barred counts again if the bar ends within its two minutes.
 - A resent scan takes the last one's place even if its contents differ. So it can break a row, or mend one that its first copy broke.
 - A 65th radio's scan is answered before the oldest radio is displaced, so that radio's move still counts in it.
@@ -35,5 +38,5 @@
 - A bar stays saved for up to a minute after it ends, or longer if the disk is failing.
 - If the disk fills up, bars are still saved, in a reserve that's enough for about 18,000 reports. Once that's used up, or if the server starts on a full disk, reports get `not_saved` until there's room.
 - All replies wait while a bar is being synced to disk.
-- A datagram gets no reply unless it's JSON with an integer `id` and a `type` of `scan` or `radar`, and no field that's given twice. The largest holds about 650 neighbors.
+- A datagram gets no reply unless it's JSON with an integer `id` and a `type` of `scan` or `radar`, and no field that's given twice. The largest holds about 650 neighbors, or 480 if each has a `transmitter`.
 - The table is read once, at startup, and has to list at least one channel.
