@@ -15,3 +15,7 @@ pub fn network(id: u8) -> Bssid { Bssid { bytes: [2, 0, 0, 0, 0, id] } }
 pub fn neighbor(id: u8, channel: Span, signal: i8 = -40, busy: Percent = 100) -> Neighbor {
   Neighbor { bssid: network(id), channel, signal, busy }
 }
+
+pub fn sent_by(transmitter: u8, listing: Neighbor) -> Neighbor {
+  Neighbor { ..listing, transmitter: network(transmitter) }
+}

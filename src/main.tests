@@ -539,6 +539,28 @@ test "a scan may name its radio by a BSSID in either case, and by nothing else" 
   })
 }
 
+// Adds the field to a listing, with `value` as its JSON.
+fn with_transmitter(listing: Str, value: Str) -> Text {
+  listing.trim_suffix("}") + `,"transmitter":` + value + "}"
+}
+
+test "a neighbor may name its transmitter by a BSSID in either case, and by nothing else" {
+  // It's checked even in a listing that won't count.
+  (band, expected) = each((Band.ghz_5, "move"), (Band.ghz_6, "stay"))
+  listing = listing_on(band, 42, 80)
+  with_server(() => {
+    plain = reply_to_scan(ghz_5(42, 80), [listing])
+    expect type_of(plain) == expected
+    for name in [`"02:00:00:00:00:ab"`, `"02:00:00:00:00:AB"`] {
+      expect reply_to_scan(ghz_5(42, 80), [with_transmitter(listing, name)]) == plain
+    }
+
+    for name in [`"kitchen"`, `""`, "7", "null"] {
+      expect type_of(reply_to_scan(ghz_5(42, 80), [with_transmitter(listing, name)])) == "invalid"
+    }
+  })
+}
+
 test "a radar report is acknowledged, or is told that it isn't saved" {
   with_server(() => {
     expect send(`{"type":"radar","id":7,"channel":{"band":"5","number":58,"width":80}}`)

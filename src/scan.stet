@@ -5,12 +5,15 @@ import ./channels { Channel, Span, Width }
 
 pub type Percent = Int where 0 <= it <= 100
 
-pub data Neighbor is Json {
+pub data Neighbor {
   bssid: Bssid,
   channel: Span,
-  signal: i8,     // in dBm
-  busy: Percent,  // of the time
+  signal: i8,                  // in dBm
+  busy: Percent,               // of the time
+  transmitter: Bssid? = none,  // the radio that it comes from
 }
+
+pub Neighbor is Json { null_is_none = false }
 
 pub data Scan {
   radio: Bssid? = none,  // its name, if the server is to remember it
@@ -29,16 +32,30 @@ pub spec fn Scan.competes_with(self, neighbor: Neighbor) -> Bool {
     and @radio != neighbor.bssid
 }
 
+// The name that all the networks of one radio have in common.
+pub fn Neighbor.sender(self) -> Bssid { @transmitter else @bssid }
+
 // Of a network's listings, the highest ranked counts. Different listings never tie, so the order of
 // the scan doesn't matter.
-fn Neighbor.rank(self) -> (i8, Int, Int, u16) { (@signal, @busy, @channel.width, @channel.number) }
+fn Neighbor.rank(self) -> ((i8, Int, Int, u16), (Bool, Bssid, Bool)) {
+  (
+    (@signal, @busy, @channel.width, @channel.number),
+    (@sender() != @bssid, @sender(), @transmitter is not none),
+  )
+}
 
-// Stronger, then busier, then wider, then higher numbered.
+// Stronger, then busier, then wider, then higher numbered. After that, one that gives another BSSID
+// as its transmitter, and the higher of those. Giving its own BSSID only beats giving none.
 spec fn Neighbor.outranks(self, other: Neighbor) -> Bool {
   if @signal != other.signal { return @signal > other.signal }
   if @busy != other.busy { return @busy > other.busy }
   if @channel.width != other.channel.width { return @channel.width > other.channel.width }
-  @channel.number > other.channel.number
+  if @channel.number != other.channel.number { return @channel.number > other.channel.number }
+  match (@transmitter, other.transmitter) {
+    (some(mine), some(theirs)) => mine != @bssid and (theirs == other.bssid or mine > theirs)
+    (some(_), none) => true
+    (none, _) => false
+  }
 }
 
 // Whether two scans differ only in the order of their listings, and in how often each is repeated.

@@ -1,4 +1,4 @@
-import ./helpers { ghz_2_4, ghz_5, network, neighbor }
+import ./helpers { ghz_2_4, ghz_5, network, neighbor, sent_by }
 
 fn competitors(neighbors: [Neighbor], own: [Bssid] = []) -> List<Neighbor> {
   Scan { current: ghz_5(36), max_width: 80, own, neighbors }.competitors()
@@ -15,6 +15,18 @@ test "of two listings, the stronger counts, then the busier, the wider and the h
   )
   expect competitors([listing, other]) == [other]
   expect competitors([other, listing]) == [other]
+}
+
+test "the transmitter decides between two listings only if they're otherwise alike" {
+  listing = neighbor(5, ghz_5(40))
+  (loser, winner) = each(
+    (sent_by(9, listing), neighbor(5, ghz_5(44))),
+    (listing, sent_by(1, listing)),
+    (sent_by(5, listing), sent_by(1, listing)),
+    (sent_by(1, listing), sent_by(2, listing)),
+  )
+  expect competitors([loser, winner]) == [winner]
+  expect competitors([winner, loser]) == [winner]
 }
 
 test "two networks that are alike both count" {
