@@ -77,7 +77,7 @@ pub spec fn has_no_repeats(neighbors: [Neighbor]) -> Bool {
 fn Scan.owns(self, bssid: Bssid) -> Bool { @radio == bssid or @own.has(bssid) }
 
 // Returns one listing for each network that competes with the radio.
-pub fn Scan.competitors(self) -> List<Neighbor> {
+fn Scan.networks(self) -> List<Neighbor> {
   // No network counts twice.
   claim has_no_repeats(result)
 
@@ -113,6 +113,24 @@ pub fn Scan.competitors(self) -> List<Neighbor> {
   }
 
   listings.values()
+}
+
+// Of a transmitter's networks, the first in this order counts.
+fn Neighbor.place(self) -> (Int, Int, Bssid) { (-Int(@signal), -@busy, @bssid) }
+
+// Returns one network for each transmitter that competes with the radio. Repeats are dropped first,
+// or a network that's listed with two transmitters would count for both.
+pub fn Scan.competitors(self) -> List<Neighbor> {
+  var chosen = Map<Bssid, Neighbor>()
+  for network in @networks() {
+    if chosen.get(network.sender()) is some(earlier) and earlier.place() <= network.place() {
+      continue
+    }
+
+    chosen[network.sender()] = network
+  }
+
+  chosen.values()
 }
 
 pub proof fn same_listings_same_competitors(a: Scan, b: Scan) {

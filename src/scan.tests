@@ -49,3 +49,44 @@ test "a radio's name counts as one of its own networks" {
   scan = Scan { radio: network(1), current: ghz_5(36), max_width: 80, own: [network(2)], neighbors }
   expect scan.competitors() == [neighbor(3, ghz_5(36))]
 }
+
+test "of a transmitter's networks, the stronger counts, then the busier, then the lower BSSID" {
+  loser = sent_by(9, neighbor(2, ghz_5(58, 80), signal: -60, busy: 50))
+  winner = sent_by(
+    9,
+    each(
+      neighbor(3, ghz_5(36), signal: -59, busy: 0),
+      neighbor(3, ghz_5(36), signal: -60, busy: 51),
+      neighbor(1, ghz_5(36), signal: -60, busy: 50),
+    ),
+  )
+  expect competitors([loser, winner]) == [winner]
+  expect competitors([winner, loser]) == [winner]
+}
+
+test "the weakest signal there is loses to any other" {
+  faint = sent_by(9, neighbor(1, ghz_5(36), signal: -128))
+  loud = sent_by(9, neighbor(2, ghz_5(36), signal: 127))
+  expect competitors([faint, loud]) == [loud]
+}
+
+test "a network that's listed with two transmitters counts once, for its stronger listing's" {
+  strong = sent_by(8, neighbor(1, ghz_5(36)))
+  weak = sent_by(9, neighbor(1, ghz_5(36), signal: -50))
+  expect competitors([weak, strong]) == [strong]
+
+  faint = neighbor(2, ghz_5(36), signal: -60)
+  expect competitors([weak, strong, sent_by(8, faint)]) == [strong]
+  expect competitors([weak, strong, sent_by(9, faint)]) == [strong, sent_by(9, faint)]
+}
+
+test "transmitters aren't followed in a chain" {
+  chain = [sent_by(9, neighbor(1, ghz_5(36))), sent_by(1, neighbor(2, ghz_5(36)))]
+  expect competitors(chain) == chain
+}
+
+test "a network isn't the radio's own just because its transmitter is" {
+  neighbors = [sent_by(1, neighbor(3, ghz_5(36))), sent_by(2, neighbor(4, ghz_5(36)))]
+  scan = Scan { radio: network(1), current: ghz_5(36), max_width: 80, own: [network(2)], neighbors }
+  expect scan.competitors() == neighbors
+}
