@@ -1047,3 +1047,17 @@ test "a move doesn't take along a network that only gives the mover as its trans
     expect told(1, scan_by(b, 58, [sent_by(a, heard(a2, 42))])) == "stay (80000)"
   })
 }
+
+test "a move doesn't change which of a network's listings gives its transmitter" {
+  // A's wider listing counts, so A stands for N1 too. On A's target, both would be as wide.
+  scan_of_b = scan_by(b, 58, [
+    sent_by(t, heard(a, 42)),
+    sent_by(u, Neighbor { ..heard(a, 42), channel: ghz_5(36) }),
+    sent_by(t, light(n1, 58)),
+  ])
+  with_eager_server(two_channels, () => {
+    expect told(1, scan_of_b) == "stay (80000)"
+    expect told(1, crowded(a)) == "move to 58 for gain (53333 to 80000)"
+    expect told(2, scan_of_b) == "move to 42 for gain (53333 to 80000)"
+  })
+}

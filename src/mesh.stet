@@ -136,31 +136,33 @@ spec fn Radio.shifts(
     and every bar in barred { not move.target.overlaps(bar) }
 }
 
-// A listing is on the target of the latest move that counts for it, or else where it was heard.
+// A competitor is on the target of the latest move that counts for it, or else where it was heard.
 // Nothing else about it changes.
 spec fn shows_moves(
   counted: [Neighbor],
+  heard: [Neighbor],
   radios: [Radio],
   name: Bssid,
   scan: Scan,
   barred: [Channel],
   now: MonotonicTime,
 ) -> Bool {
-  counted.size == scan.neighbors.size and every at, listed in scan.neighbors {
+  counted.size == heard.size and every at, listed in heard {
     latest = radios.last_where(radio => radio.shifts(listed, name, scan, barred, now))
     counted[at] == Neighbor { ..listed, channel: latest?.move?.target else listed.channel }
   }
 }
 
-// The scan, with the other radios' moves counted.
+// The scan's competitors, with the other radios' moves counted. They're chosen as they were heard,
+// since a listing's channel can decide which transmitter its network has.
 fn Mesh.with_moves(self, name: Bssid, scan: Scan, barred: [Channel], now: MonotonicTime) -> Scan {
   claim result == Scan { ..scan, neighbors: result.neighbors }
-  claim shows_moves(result.neighbors, @radios, name, scan, barred, now)
+  claim shows_moves(result.neighbors, scan.competitors(), @radios, name, scan, barred, now)
 
   // A later move overrides an earlier one.
-  var neighbors = copy scan.neighbors
+  var neighbors = scan.competitors()
   for at, radio in @radios {
-    invariant shows_moves(neighbors, @radios[..at], name, scan, barred, now)
+    invariant shows_moves(neighbors, scan.competitors(), @radios[..at], name, scan, barred, now)
 
     move = radio.move else continue
     if radio.name != name and move.counts(scan.current.band, barred, now) {

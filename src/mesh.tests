@@ -1,7 +1,7 @@
 // The mesh is compared with a slow model, which keeps every scan and works from the rules' words.
 import random
 import ./channels { Span }
-import ./helpers { ghz_2_4, ghz_5, neighbor, network }
+import ./helpers { ghz_2_4, ghz_5, neighbor, network, sent_by }
 import ./region { Region }
 import ./scan { Neighbor }
 
@@ -88,12 +88,14 @@ const currents = List.filled(5, ghz_5(42, 80)) + [ghz_5(58, 80), ghz_5(144), ghz
 const heard_on: List<Span> = [ghz_5(42, 80), ghz_5(58, 80), ghz_5(36), ghz_2_4(6)]
 const radars = [ghz_5(48), ghz_5(52), ghz_5(100)]
 
-// Networks 0 to 2 are the radios, and any of them may own or hear any of 0 to 4.
+// Networks 0 to 2 are the radios, and any of them may own or hear any of 0 to 4. Half of the
+// listings give one of 0 to 5 as their transmitter.
 fn random_scan(edit rng: random.Rng) -> Scan {
   neighbors = List.filled_by(rng.below(6), _ => {
     id = u8(rng.below(5))
     channel = heard_on[rng.below(heard_on.size)]
-    neighbor(id, channel, signal: i8(-45 - 20 * rng.below(3)), busy: 50 * rng.below(3))
+    listing = neighbor(id, channel, signal: i8(-45 - 20 * rng.below(3)), busy: 50 * rng.below(3))
+    if rng.below(2) == 0 { sent_by(u8(rng.below(6)), listing) } else { listing }
   })
 
   Scan {

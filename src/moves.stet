@@ -33,8 +33,7 @@ pub fn MoveUnderWay.counts(self, band: Band, barred: [Channel], now: MonotonicTi
   @target.band == band and now < @ends and not is_barred(@target, barred)
 }
 
-// A listing in another band stays there, or it could outrank the one that counts.
 pub fn MoveUnderWay.shift(self, listed: Neighbor) -> Neighbor {
-  if listed.channel.band != @target.band or not @takes_along(listed.bssid) { return listed }
+  if not @takes_along(listed.bssid) { return listed }
   Neighbor { ..listed, channel: @target }
 }
