@@ -1,3 +1,4 @@
+import random
 import ./helpers { ghz_2_4, ghz_5, network, neighbor, sent_by }
 
 fn competitors(neighbors: [Neighbor], own: [Bssid] = []) -> List<Neighbor> {
@@ -89,4 +90,53 @@ test "a network isn't the radio's own just because its transmitter is" {
   neighbors = [sent_by(1, neighbor(3, ghz_5(36))), sent_by(2, neighbor(4, ghz_5(36)))]
   scan = Scan { radio: network(1), current: ghz_5(36), max_width: 80, own: [network(2)], neighbors }
   expect scan.competitors() == neighbors
+}
+
+// A slow model, which works from the rules' words apart from `rank`. Its answer is in BSSID order.
+fn model_competitors(scan: Scan) -> List<Neighbor> {
+  heard = scan.neighbors.filter(listed => {
+    listed.channel.band == scan.current.band
+      and not scan.own.has(listed.bssid)
+      and scan.radio != listed.bssid
+  })
+
+  networks = heard.filter(listed => {
+    heard.all(other => other.bssid != listed.bssid or other.rank() <= listed.rank())
+  })
+
+  var counted = networks.filter(one => {
+    var group = networks.filter(other => {
+      (other.transmitter else other.bssid) == (one.transmitter else one.bssid)
+    })
+
+    strongest = group.map(other => other.signal).max()
+    group.retain(other => other.signal == strongest)
+    busiest = group.map(other => other.busy).max()
+    group.retain(other => other.busy == busiest)
+    group.all(other => one.bssid <= other.bssid) and group.has(one)
+  })
+
+  counted.sort_by(one => one.bssid)
+  counted.dedup()
+  counted
+}
+
+const heard_on = [ghz_5(36), ghz_5(40), ghz_5(42, 80), ghz_2_4(6)]
+
+// There are few values of each field, so that ties and contradictions are common.
+test "the competitors agree with a slow model" (seed: u32) {
+  var rng = random.new(seed)
+  for _ in 0..20 {
+    neighbors = List.filled_by(rng.below(12), _ => {
+      id = u8(rng.below(6))
+      channel = heard_on[rng.below(heard_on.size)]
+      listing = neighbor(id, channel, signal: i8(-45 - 20 * rng.below(2)), busy: 50 * rng.below(2))
+      if rng.below(3) == 0 { listing } else { sent_by(u8(4 + rng.below(4)), listing) }
+    })
+
+    own = [network(u8(rng.below(8)))]
+    radio = network(u8(rng.below(8)))
+    scan = Scan { radio, current: ghz_5(36), max_width: 80, own, neighbors }
+    expect scan.competitors().sorted_by(counted => counted.bssid) == model_competitors(scan)
+  }
 }
