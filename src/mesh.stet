@@ -6,7 +6,7 @@ import ./moves { MoveUnderWay }
 import ./policy { Policy }
 import ./protocol { RequestId }
 import ./row { Row, ends_with_calls }
-import ./scan { Neighbor, Scan }
+import ./scan { Neighbor, Scan, chosen_stay_chosen, same_listings_same_competitors }
 
 const max_radios = 64
 
@@ -157,6 +157,7 @@ spec fn shows_moves(
 // since a listing's channel can decide which transmitter its network has.
 fn Mesh.with_moves(self, name: Bssid, scan: Scan, barred: [Channel], now: MonotonicTime) -> Scan {
   claim result == Scan { ..scan, neighbors: result.neighbors }
+  claim scan.competitors() returns _
   claim shows_moves(result.neighbors, scan.competitors(), @radios, name, scan, barred, now)
 
   // A later move overrides an earlier one.
@@ -207,6 +208,8 @@ pub proof fn moves_keep_competitors(
   claim every kept in counted {
     any heard in scan.competitors() { kept.bssid == heard.bssid }
   }
+
+  chosen_stay_chosen(mesh.with_moves(name, scan, barred, now))
 }
 
 // With `repeats_change_no_advice`, this shows that repeats change nothing for a named radio either.
@@ -220,4 +223,7 @@ pub proof fn moves_keep_repeats_alike(
 ) {
   require a.hears_same_as(b)
   claim mesh.with_moves(name, a, barred, now).hears_same_as(mesh.with_moves(name, b, barred, now))
+
+  same_listings_same_competitors(a, b)
+  permutation_has_same_items(a.competitors(), b.competitors())
 }

@@ -33,7 +33,7 @@ pub spec fn Scan.competes_with(self, neighbor: Neighbor) -> Bool {
 }
 
 // The name that all the networks of one radio have in common.
-pub fn Neighbor.sender(self) -> Bssid { @transmitter else @bssid }
+fn Neighbor.sender(self) -> Bssid { @transmitter else @bssid }
 
 // Of a network's listings, the highest ranked counts. Different listings never tie, so the order of
 // the scan doesn't matter.
@@ -118,11 +118,44 @@ fn Scan.networks(self) -> List<Neighbor> {
 // Of a transmitter's networks, the first in this order counts.
 fn Neighbor.place(self) -> (Int, Int, Bssid) { (-Int(@signal), -@busy, @bssid) }
 
-// Returns one network for each transmitter that competes with the radio. Repeats are dropped first,
-// or a network that's listed with two transmitters would count for both.
-pub fn Scan.competitors(self) -> List<Neighbor> {
+// Stronger, then busier, then with the lower BSSID.
+pub spec fn Neighbor.goes_before(self, other: Neighbor) -> Bool {
+  if @signal != other.signal { return @signal > other.signal }
+  if @busy != other.busy { return @busy > other.busy }
+  @bssid < other.bssid
+}
+
+pub spec fn Neighbor.shares_radio_with(self, other: Neighbor) -> Bool {
+  (@transmitter else @bssid) == (other.transmitter else other.bssid)
+}
+
+pub spec fn has_no_shared_radio(neighbors: [Neighbor]) -> Bool {
+  every i, a in neighbors {
+    every j, b in neighbors { i == j or not a.shares_radio_with(b) }
+  }
+}
+
+fn one_for_each_transmitter(networks: [Neighbor]) -> List<Neighbor> {
+  // No transmitter counts twice.
+  claim has_no_shared_radio(result)
+
+  // Nothing is made up, and every transmitter counts.
+  claim every counted in result { networks.has(counted) }
+  claim every network in networks {
+    any counted in result { counted.shares_radio_with(network) }
+  }
+
+  // Of a transmitter's networks, none goes before the one that counts.
+  claim every counted in result {
+    every network in networks {
+      if counted.shares_radio_with(network) { not network.goes_before(counted) }
+    }
+  }
+
   var chosen = Map<Bssid, Neighbor>()
-  for network in @networks() {
+  for network in networks {
+    invariant every sender, kept in chosen { kept.sender() == sender }
+
     if chosen.get(network.sender()) is some(earlier) and earlier.place() <= network.place() {
       continue
     }
@@ -131,6 +164,21 @@ pub fn Scan.competitors(self) -> List<Neighbor> {
   }
 
   chosen.values()
+}
+
+// Returns one network for each transmitter that competes with the radio. Repeats are dropped first,
+// or a network that's listed with two transmitters would count for both.
+pub fn Scan.competitors(self) -> List<Neighbor> {
+  // No network counts twice, and nor does any transmitter.
+  claim has_no_repeats(result) and has_no_shared_radio(result)
+  claim every counted in result { @neighbors.has(counted) and @competes_with(counted) }
+
+  // If the scan gives no transmitter, every network counts.
+  claim if (every listed in @neighbors { listed.transmitter is none }) {
+    every network in @networks() { result.has(network) }
+  }
+
+  one_for_each_transmitter(@networks())
 }
 
 pub proof fn same_listings_same_competitors(a: Scan, b: Scan) {
@@ -143,5 +191,39 @@ pub proof fn same_listings_same_competitors(a: Scan, b: Scan) {
 
 proof fn counted_in_both(a: Scan, b: Scan) {
   require a.hears_same_as(b)
-  claim every counted in a.competitors() { b.competitors().has(counted) }
+
+  spec of_a = a.competitors()
+  spec of_b = b.competitors()
+  claim every counted in of_a { of_b.has(counted) }
+
+  heard_in_both(a, b)
+  heard_in_both(b, a)
+  same_networks_same_choice(a.networks(), b.networks())
+}
+
+proof fn heard_in_both(a: Scan, b: Scan) {
+  require a.hears_same_as(b)
+
+  spec of_a = a.networks()
+  spec of_b = b.networks()
+  claim every network in of_a { of_b.has(network) }
+}
+
+proof fn same_networks_same_choice(a: [Neighbor], b: [Neighbor]) {
+  require has_no_repeats(a)
+  require every network in a { b.has(network) }
+  require every network in b { a.has(network) }
+
+  spec of_a = one_for_each_transmitter(a)
+  spec of_b = one_for_each_transmitter(b)
+  claim every counted in of_a { of_b.has(counted) }
+}
+
+// Choosing among competitors that have been chosen already leaves none out.
+pub proof fn chosen_stay_chosen(scan: Scan) {
+  require has_no_repeats(scan.neighbors), has_no_shared_radio(scan.neighbors)
+  require every listed in scan.neighbors { scan.competes_with(listed) }
+
+  spec counted = scan.competitors()
+  claim every listed in scan.neighbors { counted.has(listed) }
 }
