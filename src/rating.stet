@@ -1,7 +1,9 @@
 // Scores a channel by how much of it the neighbors would leave free.
 import ./bssid { Bssid }
 import ./channels { Channel, Span }
-import ./scan { Neighbor, Scan, has_no_repeats, same_listings_same_competitors }
+import ./scan {
+  Neighbor, Scan, has_no_repeats, lesser_networks_same_competitors, same_listings_same_competitors,
+}
 
 const noise_floor_dbm = -95
 const full_strength_dbm = -45
@@ -125,6 +127,15 @@ pub proof fn repeats_change_no_rating(a: Scan, b: Scan, channel: Channel) {
 
   same_listings_same_competitors(a, b)
   order_changes_no_sources(channel, a.competitors(), b.competitors())
+}
+
+// A radio weighs no more for announcing networks beside the one that counts, on any channel.
+pub proof fn lesser_networks_change_no_rating(plain: Scan, more: Scan, channel: Channel) {
+  require more.adds_lesser_networks_to(plain, plain.competitors())
+  claim rate(channel, more.competitors()) == rate(channel, plain.competitors())
+
+  lesser_networks_same_competitors(plain, more)
+  order_changes_no_sources(channel, plain.competitors(), more.competitors())
 }
 
 proof fn order_changes_no_sources(channel: Channel, a: [Neighbor], b: [Neighbor]) {

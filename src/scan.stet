@@ -227,3 +227,43 @@ pub proof fn chosen_stay_chosen(scan: Scan) {
   spec counted = scan.competitors()
   claim every listed in scan.neighbors { counted.has(listed) }
 }
+
+// Whether this is `plain` with more networks listed, each from a radio that counts in `plain` by a
+// network that goes before it.
+pub spec fn Scan.adds_lesser_networks_to(self, plain: Scan, counted: [Neighbor]) -> Bool {
+  self == Scan { ..plain, neighbors: @neighbors }
+    and (every listed in plain.neighbors { @neighbors.has(listed) })
+    and every extra in @neighbors {
+      plain.neighbors.has(extra)
+        or ((every listed in plain.neighbors { listed.bssid != extra.bssid })
+          and any first in counted { first.shares_radio_with(extra) and first.goes_before(extra) })
+    }
+}
+
+pub proof fn lesser_networks_same_competitors(plain: Scan, more: Scan) {
+  require more.adds_lesser_networks_to(plain, plain.competitors())
+  claim is_permutation(plain.competitors(), more.competitors())
+
+  spec few = plain.networks()
+  spec many = more.networks()
+  prove every network in few { many.has(network) }
+  prove every network in many { few.has(network) or not plain.neighbors.has(network) }
+  lesser_networks_same_choice(few, many)
+}
+
+proof fn lesser_networks_same_choice(few: [Neighbor], many: [Neighbor]) {
+  spec of_few = one_for_each_transmitter(few)
+  spec of_many = one_for_each_transmitter(many)
+
+  require has_no_repeats(many)
+  require every network in few { many.has(network) }
+  require every network in many {
+    few.has(network) or any first in few {
+      first.shares_radio_with(network) and first.goes_before(network)
+    }
+  }
+
+  claim every counted in of_many { few.has(counted) }
+  claim every counted in of_many { of_few.has(counted) }
+  claim every counted in of_few { of_many.has(counted) }
+}
