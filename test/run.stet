@@ -36,11 +36,12 @@ fn start_of_scan(radio: Int?) -> Text {
 }
 
 // A scan from channel 58, with as many neighbors as fit in `size` bytes. They're all on channel 36.
-fn scan_of_size(size: Int, radio: Int? = none) -> Text {
+fn scan_of_size(size: Int, radio: Int? = none, transmitter: Int? = none) -> Text {
   var scan = start_of_scan(radio) + `"neighbors":[`
   for n in 0..65_536 {
     listing = (if n == 0 { "" } else { "," })
       + "\{\"bssid\":{network(n)},"
+      + (if transmitter is some(sender) { "\"transmitter\":{network(sender)}," } else { "" })
       + `"channel":{"band":"5","number":36,"width":20},"signal":-60,"busy":30}`
     if scan.size + listing.size + 2 > size { break }
     scan.add(listing)
@@ -78,6 +79,12 @@ fn main() {
   first = start_server(port)
   if ask(port, scan_of_size(largest_datagram)).at("type").text() != "stay" {
     panic("it didn't stay")
+  }
+
+  // All the networks come from one radio, so they put a load of 210 on channel 42.
+  one_box = scan_of_size(largest_datagram, transmitter: 0).replace(`"number":58`, `"number":42`)
+  if ask(port, one_box).at("current").at("score").int() != 66_115 {
+    panic("one transmitter didn't count once")
   }
 
   if ask(port, radar).at("type").text() != "barred" { panic("the report wasn't acknowledged") }
