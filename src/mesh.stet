@@ -156,7 +156,7 @@ spec fn shows_moves(
 // The scan's competitors, with the other radios' moves counted. They're chosen as they were heard,
 // since a listing's channel can decide which transmitter its network has.
 fn Mesh.with_moves(self, name: Bssid, scan: Scan, barred: [Channel], now: MonotonicTime) -> Scan {
-  claim result == Scan { ..scan, neighbors: result.neighbors }
+  claim result == Scan { ..scan, own: [], neighbors: result.neighbors }
   claim scan.competitors() returns _
   claim shows_moves(result.neighbors, scan.competitors(), @radios, name, scan, barred, now)
 
@@ -171,7 +171,8 @@ fn Mesh.with_moves(self, name: Bssid, scan: Scan, barred: [Channel], now: Monoto
     }
   }
 
-  Scan { ..scan, neighbors }
+  // The radio's own networks are gone already, and there can be thousands to look for again.
+  Scan { ..scan, own: [], neighbors }
 }
 
 fn Mesh.row_of(self, name: Bssid) -> Row {

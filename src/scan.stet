@@ -135,22 +135,22 @@ pub spec fn has_no_shared_radio(neighbors: [Neighbor]) -> Bool {
   }
 }
 
-fn one_for_each_transmitter(networks: [Neighbor]) -> List<Neighbor> {
-  // No transmitter counts twice.
-  claim has_no_shared_radio(result)
-
-  // Nothing is made up, and every transmitter counts.
-  claim every counted in result { networks.has(counted) }
-  claim every network in networks {
-    any counted in result { counted.shares_radio_with(network) }
-  }
-
-  // Of a transmitter's networks, none goes before the one that counts.
-  claim every counted in result {
-    every network in networks {
-      if counted.shares_radio_with(network) { not network.goes_before(counted) }
+// Each transmitter counts exactly once, by one of its networks that no other goes before.
+pub spec fn is_chosen_from(chosen: [Neighbor], networks: [Neighbor]) -> Bool {
+  has_no_shared_radio(chosen)
+    and (every counted in chosen { networks.has(counted) })
+    and (every network in networks {
+      any counted in chosen { counted.shares_radio_with(network) }
+    })
+    and every counted in chosen {
+      every network in networks {
+        if counted.shares_radio_with(network) { not network.goes_before(counted) }
+      }
     }
-  }
+}
+
+fn one_for_each_transmitter(networks: [Neighbor]) -> List<Neighbor> {
+  claim is_chosen_from(result, networks)
 
   var chosen = Map<Bssid, Neighbor>()
   for network in networks {
@@ -170,7 +170,7 @@ fn one_for_each_transmitter(networks: [Neighbor]) -> List<Neighbor> {
 // or a network that's listed with two transmitters would count for both.
 pub fn Scan.competitors(self) -> List<Neighbor> {
   // No network counts twice, and nor does any transmitter.
-  claim has_no_repeats(result) and has_no_shared_radio(result)
+  claim has_no_repeats(result) and is_chosen_from(result, @networks())
   claim every counted in result { @neighbors.has(counted) and @competes_with(counted) }
 
   // If the scan gives no transmitter, every network counts.
@@ -178,7 +178,9 @@ pub fn Scan.competitors(self) -> List<Neighbor> {
     every network in @networks() { result.has(network) }
   }
 
-  one_for_each_transmitter(@networks())
+  networks = @networks()
+  if networks.all(network => network.transmitter is none) { return networks }
+  one_for_each_transmitter(networks)
 }
 
 pub proof fn same_listings_same_competitors(a: Scan, b: Scan) {
@@ -198,7 +200,7 @@ proof fn counted_in_both(a: Scan, b: Scan) {
 
   heard_in_both(a, b)
   heard_in_both(b, a)
-  same_networks_same_choice(a.networks(), b.networks())
+  lesser_networks_same_choice(a.networks(), of_a, b.networks(), of_b)
 }
 
 proof fn heard_in_both(a: Scan, b: Scan) {
@@ -207,16 +209,6 @@ proof fn heard_in_both(a: Scan, b: Scan) {
   spec of_a = a.networks()
   spec of_b = b.networks()
   claim every network in of_a { of_b.has(network) }
-}
-
-proof fn same_networks_same_choice(a: [Neighbor], b: [Neighbor]) {
-  require has_no_repeats(a)
-  require every network in a { b.has(network) }
-  require every network in b { a.has(network) }
-
-  spec of_a = one_for_each_transmitter(a)
-  spec of_b = one_for_each_transmitter(b)
-  claim every counted in of_a { of_b.has(counted) }
 }
 
 // Choosing among competitors that have been chosen already leaves none out.
@@ -248,14 +240,16 @@ pub proof fn lesser_networks_same_competitors(plain: Scan, more: Scan) {
   spec many = more.networks()
   prove every network in few { many.has(network) }
   prove every network in many { few.has(network) or not plain.neighbors.has(network) }
-  lesser_networks_same_choice(few, many)
+  lesser_networks_same_choice(few, plain.competitors(), many, more.competitors())
 }
 
-proof fn lesser_networks_same_choice(few: [Neighbor], many: [Neighbor]) {
-  spec of_few = one_for_each_transmitter(few)
-  spec of_many = one_for_each_transmitter(many)
-
-  require has_no_repeats(many)
+proof fn lesser_networks_same_choice(
+  few: [Neighbor],
+  of_few: [Neighbor],
+  many: [Neighbor],
+  of_many: [Neighbor],
+) {
+  require is_chosen_from(of_few, few), is_chosen_from(of_many, many), has_no_repeats(many)
   require every network in few { many.has(network) }
   require every network in many {
     few.has(network) or any first in few {
