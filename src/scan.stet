@@ -198,6 +198,7 @@ proof fn counted_in_both(a: Scan, b: Scan) {
   spec of_b = b.competitors()
   claim every counted in of_a { of_b.has(counted) }
 
+  // Each scan has all of the other's networks, so they choose from the same ones.
   heard_in_both(a, b)
   heard_in_both(b, a)
   lesser_networks_same_choice(a.networks(), of_a, b.networks(), of_b)
