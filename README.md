@@ -41,6 +41,17 @@ A **radar** report bars its channel for every access point. A **scan** is from o
 | `not_saved` | | The bar is in force, but a restart could lose it. Report it again. |
 | `invalid` | `message` | A field is missing, unknown or out of range. |
 
+## Networks that share a radio
+One radio next door often announces several networks, each reporting the same busy time. So a neighbor may have a `transmitter`: a BSSID, in either case, that names the radio it comes from, and that needn't be in the scan. Without the field, a network's transmitter is its own `bssid`. Any other value, `null` included, makes the scan `invalid`.
+
+```json
+{"bssid":"02:1a:2b:3c:4d:5f","transmitter":"02:1a:2b:3c:4d:5e","channel":{"band":"5","number":36,"width":20},"signal":-70,"busy":40}
+```
+
+Networks with the same transmitter count as one neighbor. The strongest of them counts, then the busiest, then the one with the lowest BSSID, and `sources` name it by its `bssid`. The others add no load, on any channel.
+
+Networks in another band, and the radio's own, are left out before that choice. A network that's listed twice has the transmitter of its strongest listing. `own`, `radio` and moves under way go by `bssid` alone, so list all of a radio's networks in `own`.
+
 ## Named radios
 A scan without `radio` is answered by itself, and leaves nothing remembered. One with it is advised as part of the mesh.
 
@@ -80,7 +91,9 @@ A channel is *permitted* if it's in the table, in the radio's band, no wider tha
 - A recommended channel is permitted, and there's `no_channel` only if none is.
 - A move from a permitted channel is advised exactly when the gain exceeds the margin, and any move is to the best-scoring permitted channel.
 - The `reason` is `radar` if the current channel overlaps a bar, or else `not_in_table` if it isn't listed, or else `gain`.
-- Each competing network counts exactly once, by its strongest listing. Repeating or reordering a scan's listings changes nothing in the advice.
+- No network counts twice, and only its strongest listing can count. Repeating or reordering a scan's listings changes nothing in the advice.
+- Each transmitter of a competing network counts exactly once: by its strongest such network, then its busiest, then its lowest BSSID. In a scan with no `transmitter`, every competing network counts.
+- Adding networks to a transmitter changes no channel's score or sources, so long as they come after the one that counts in that order.
 - Loads and scores follow the formulas above, and `sources` are the three heaviest loads, in order, with no network named twice.
 
 ### Proved of named radios
@@ -89,7 +102,7 @@ For every named scan, whatever is remembered:
 - The answer is the advice above, for the scan with the other radios' moves counted, except that a move for `gain` is `stay` with the right `waiting` until its row is long enough. No other advice has `waiting`.
 - A permitted channel is left only once the radio's last `--confirm` scans, all from that channel, have each shown a gain above the margin. A scan with the last one's `id` replaces it in that count.
 - A radio has a move under way exactly if its last answer was `move`. It's to that target, for two minutes, with the scan's `own` and `radio`.
-- A neighbor counts on the target of the latest move by another radio that owns it, is in that band, is under way and is clear of every bar. If there's none, it counts where it was heard. Moves add no competitor, hide none, and change no signal or busy time. Repeats still change nothing.
+- The networks that count are chosen as above, before any move. Each counts on the target of the latest move by another radio that owns it, is in that band, is under way and is clear of every bar. If there's none, it counts where it was heard. Moves add no competitor, hide none, and change no signal or busy time. Repeats still change nothing.
 - Other radios are remembered as they were, except that a 65th displaces the one whose last scan is oldest.
 - Working out the answer can't panic, short of a row of 2^56 scans.
 
@@ -108,6 +121,6 @@ For every named scan, whatever is remembered:
 - **The table's order.** A tie is proved to go to the first of the table's channels as they were loaded. That loading keeps the file's order is tested.
 - **Bars over time.** The steps above are proved one by one. That together they keep a bar through restarts, power cuts, a failing disk, a change of date, and a report that races its removal, is tested on the running server in simulation. So is that an ended bar leaves the disk, that the cleanup removes no more than it picked, and that bars are still saved when other files have filled the disk.
 - **Named radios over time.** The steps above are proved one by one. Long runs of them are compared with a log of every scan. Scans that arrive together, a change of date, and that a restart forgets every radio, are tested on the running server in simulation.
-- **Size.** A script gives the built server the largest scans, a memory full of the largest moves, a crowd and a kill.
+- **Size.** A script gives the built server the largest scans, with and without `transmitter`, a memory full of the largest moves, a crowd and a kill.
 
 Ranges in requests and in the table are checked at run time, as they're read. Nothing checks that the scores predict how real radios behave.
