@@ -82,27 +82,31 @@ A score is the radio's share of the channel in kHz: the width × 1000 / (1000 + 
 ### If the saved data is damaged
 The server exits with code 4 at startup, and gives no advice. Move the `--data` folder aside, and start it again. The folder holds nothing but the bars, which are then lost. So first leave the server off for `bar_minutes`, or else report each recent radar again before any access point scans.
 
+Not all damage is noticed. If the end of the data is lost after a crash or a power cut, the server starts without the bars that were there. And don't move or replace the folder while the server runs, or a restart loses the bars that were reported after that.
+
 ## What's proved and what's tested
-The proofs take the word of Stet's libraries, including its store. They say what an answer is, and except where it's said below, don't rule out a panic in its place.
+The proofs assume that Stet's libraries work, including the store that keeps bars on disk. They're about the answers that are given. Except where it's said below, they don't rule out a panic in place of an answer.
 
 ### Proved of the advice
-A channel is *permitted* if it's in the table, in the radio's band, no wider than `max_width`, and clear of every bar. For every scan without `radio`, and every table, margin and list of bars:
+A channel is *permitted* if it's in the table, in the radio's band, no wider than `max_width`, and clear of every bar. A network *competes* if it's heard in the radio's band and isn't the radio's own. For every scan without `radio`, and every table, margin and list of bars:
 - No MHz of a recommended channel is barred, whether the advice is to stay or to move. The claims have their own statement of each channel's frequencies, apart from the code's.
 - A recommended channel is permitted, and there's `no_channel` only if none is.
 - A move from a permitted channel is advised exactly when the gain exceeds the margin, and any move is to the best-scoring permitted channel.
 - The `reason` is `radar` if the current channel overlaps a bar, or else `not_in_table` if it isn't listed, or else `gain`.
-- No network counts twice, and only its strongest listing can count. Repeating or reordering a scan's listings changes nothing in the advice.
-- Each transmitter of a competing network counts exactly once: by its strongest such network, then its busiest, then its lowest BSSID. In a scan with no `transmitter`, every competing network counts.
-- Adding networks to a transmitter changes no channel's score or sources, so long as they come after the one that counts in that order.
+- No network counts twice. Only its strongest listing in the band can count, and that listing alone gives its transmitter.
+- Repeating or reordering a scan's listings changes nothing in the advice.
+- Of the competing networks with one transmitter, exactly one counts: the strongest, then the busiest, then the one with the lowest BSSID. In a scan with no `transmitter`, every competing network counts.
+- Another network from the same transmitter changes no channel's score or sources, unless it takes the place of the one that counts.
 - Loads and scores follow the formulas above, and `sources` are the three heaviest loads, in order, with no network named twice.
 
 ### Proved of named radios
 For every named scan, whatever is remembered:
 - No MHz of a recommended channel is barred. It's a permitted one, and there's `no_channel` only if none is.
-- The answer is the advice above, for the scan with the other radios' moves counted, except that a move for `gain` is `stay` with the right `waiting` until its row is long enough. No other advice has `waiting`.
+- The answer is the advice above, with the other radios' moves counted. The one difference is that a move for `gain` is held back until it's confirmed: the reply is `stay`, and `waiting` is the number of scans still needed. No other advice has `waiting`.
 - A permitted channel is left only once the radio's last `--confirm` scans, all from that channel, have each shown a gain above the margin. A scan with the last one's `id` replaces it in that count.
-- A radio has a move under way exactly if its last answer was `move`. It's to that target, for two minutes, with the scan's `own` and `radio`.
-- The networks that count are chosen as above, before any move. Each counts on the target of the latest move by another radio that owns it, is in that band, is under way and is clear of every bar. If there's none, it counts where it was heard. Moves add no competitor, hide none, and change no signal or busy time. Repeats still change nothing.
+- A `move` answer puts a move under way: to that target, for two minutes, for the scan's `own` and `radio`. Any other answer leaves the radio with none.
+- A network counts where it was heard, unless another radio that owns it has a move under way to an unbarred channel in this band. Then it counts on the target of the latest such move.
+- Moves don't change which networks count, or their signal or busy time. Repeated listings still change nothing.
 - Other radios are remembered as they were, except that a 65th displaces the one whose last scan is oldest.
 - Working out the answer can't panic, short of a row of 2^56 scans.
 
@@ -111,15 +115,15 @@ For every named scan, whatever is remembered:
 - A scan's answer is that advice, by the table and options that were read at startup, and by all the bars in force as it's answered.
 - All requests share one memory of the radios. A valid named scan is answered from it and recorded in it in one step, once, by the steady clock. No other request changes it.
 - A report bars its own channel and no other, for the table's whole time, before the wait for the disk. A later report never shortens a bar.
-- `barred` names that channel and that time, and is only the answer once the store has accepted the bar. `not_saved` is only the answer if saving failed.
-- No request is answered until each saved bar is back in force, for the table's whole time. Restoring them bars nothing else.
-- The cleanup of saved bars picks only those that had ended when it looked, and keeps one that's been saved again since. Unless the disk fails, it saves each bar in force that it found missing.
+- `barred` names that channel and that time. It's only the answer once the step that saves the bar has finished without an error, and `not_saved` only if that step failed. That the bar is then on disk is only tested.
+- No request is answered until each saved bar is back in force, for the table's whole time. That a restart bars no other channel is only tested.
+- The cleanup that takes ended bars off the disk picks only those that had ended when it looked, and keeps any that's been saved again since. If it finishes without an error, it has also run the saving step for each bar in force that it found missing.
 
 ### Only tested
-- **The two ends of a request.** The proofs begin with a datagram that has been received, and take reading and writing JSON as they find them. So receiving, which datagrams count as requests, which requests are `invalid`, and the text of each reply are tested. So are reading the options and the table, and the defaults for `--margin` and `--confirm`.
+- **Reading requests and writing replies.** The proofs don't cover receiving a datagram, or what its JSON means. So these are tested: which datagrams count as requests, which requests are `invalid`, that a BSSID is the same in either case, and the text of each reply. So are reading the options and the table, and the defaults for `--margin` and `--confirm`.
 - **The standard.** Which wide channels exist, and that the frequencies in the claims are those of IEEE 802.11, are tested against values that were written out by hand. At 20 MHz, any number in the band's range is accepted.
 - **The table's order.** A tie is proved to go to the first of the table's channels as they were loaded. That loading keeps the file's order is tested.
-- **Bars over time.** The steps above are proved one by one. That together they keep a bar through restarts, power cuts, a failing disk, a change of date, and a report that races its removal, is tested on the running server in simulation. So is that an ended bar leaves the disk, that the cleanup removes no more than it picked, and that bars are still saved when other files have filled the disk.
+- **Bars over time.** The proofs cover one step at a time. That the steps together keep a bar through restarts, power cuts, a failing disk, a change of date, and a report that races its removal, is tested on the running server in simulation. So is that an ended bar leaves the disk, that the cleanup removes no more than it picked, and that bars are still saved when other files have filled the disk.
 - **Named radios over time.** The steps above are proved one by one. Long runs of them are compared with a log of every scan. Scans that arrive together, a change of date, and that a restart forgets every radio, are tested on the running server in simulation.
 - **Size.** A script gives the built server the largest scans, with and without `transmitter`, a memory full of the largest moves, a crowd and a kill.
 
