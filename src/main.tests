@@ -268,6 +268,28 @@ test "a bar survives a restart, though other files have filled the disk" {
   })
 }
 
+// The server starts on a new data folder, on a disk with this many bytes free.
+fn with_free_space(bytes: Int, region: [u8] = eu_table, scenario: fn()) {
+  scenarios.run(main, autostart: false, files: [("region.json", region)], () => {
+    set_free_space(bytes)
+    start(required)
+    scenario()
+  })
+}
+
+test "a small disk that other files have filled takes 1,000 reports, and keeps the last" {
+  set_time_limit(120s)
+  with_free_space(each(1_000_000, 16_000_000), two_channels, () => {
+    set_free_space(0)
+    replies = List.filled_by(1000, i => report_radar(ghz_5(if i < 999 { 100 } else { 52 })))
+    kill()
+    set_free_space(0)
+    start([])
+    expect told(1, unnamed_scan(58)) == "move to 42 for radar (80000 to 80000)"
+    expect replies.all(reply => reply == "barred")
+  })
+}
+
 test "an ended bar is removed, though other files have filled the disk" {
   with_server(region: table_barring_for(1), () => {
     set_free_space(0)
@@ -627,6 +649,10 @@ fn heard(id: u8, number: u16) -> Neighbor { neighbor(id, ghz_5(number, 80), sign
 
 fn scan_by(radio: u8, current: u16, neighbors: List<Neighbor> = []) -> Scan {
   Scan { radio: network(radio), current: ghz_5(current, 80), max_width: 80, neighbors }
+}
+
+fn unnamed_scan(current: u16, neighbors: List<Neighbor> = []) -> Scan {
+  Scan { current: ghz_5(current, 80), max_width: 80, neighbors }
 }
 
 // A scan that calls for a move, since the radio shares its channel with a stranger.
