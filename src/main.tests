@@ -291,7 +291,7 @@ test "a small disk that other files have filled takes 1,000 reports, and keeps t
 }
 
 test "an ended bar is removed, though other files have filled the disk" {
-  with_server(region: table_barring_for(1), () => {
+  with_free_space(each(1_000_000, plenty_of_space), table_barring_for(1), () => {
     set_free_space(0)
     expect report_radar(ghz_5(64)) == "barred"
     wait(2m + 5s)
@@ -346,8 +346,8 @@ test "a bar is saved after a long outage of the disk, and is heeded all through 
   })
 }
 
-test "every channel there is can be barred on a full disk, and all are saved in one pass" {
-  every_channel = Band.all.flat_map(band => {
+fn every_channel() -> List<Channel> {
+  Band.all.flat_map(band => {
     [20, 40, 80, 160, 320].flat_map(width => {
       List
         .filled_by(256, i => u16(i))
@@ -355,16 +355,49 @@ test "every channel there is can be barred on a full disk, and all are saved in 
         .map(number => Span { band, number, width })
     })
   })
+}
 
+test "every channel there is can be barred on a full disk, and all are saved in one pass" {
   with_server(() => {
     set_disk_fault(:full)
-    for channel in every_channel { expect report_radar(channel) == "not_saved" }
+    for channel in every_channel() { expect report_radar(channel) == "not_saved" }
     set_disk_fault(:ok)
     wait(1m + 1s)
     power_loss()
     start([])
-    expect stored_rows("bars").size == every_channel.size
+    expect stored_rows("bars").size == every_channel().size
     for current in [ghz_2_4(6), ghz_5(36), ghz_6(5)] { expect advice_for(current) == "no_channel" }
+  })
+}
+
+test "every channel's bar is saved, though other files take what's free after each report" {
+  set_time_limit(120s)
+  with_free_space(each(1_000_000, plenty_of_space), () => {
+    for at, channel in every_channel() {
+      if at % 100 == 99 { power_loss() }
+      set_free_space(0)
+      if at % 100 == 99 { start([]) }
+      expect report_radar(channel) == "barred"
+    }
+
+    power_loss()
+    set_free_space(0)
+    start([])
+    expect stored_rows("bars").size == every_channel().size
+  })
+}
+
+test "access points that report at once on a small, full disk all have their bars saved" {
+  with_free_space(1_000_000, () => {
+    set_free_space(0)
+    replies = simulate(
+      only: [],
+      () => tasks.map_index(4, i => report_radar(ghz_5(u16(52 + 4 * i)), "room-{i}")),
+    )
+    expect replies.all(reply => reply == "barred")
+    power_loss()
+    start([])
+    expect stored_rows("bars").size == 4
   })
 }
 
@@ -389,7 +422,9 @@ test "a slow disk delays replies, but loses none" {
 }
 
 test "whatever fails, an acknowledged bar is kept" {
-  with_server(() => {
+  is_small_and_full = each(false, true)
+  with_free_space(if is_small_and_full { 1_000_000 } else { plenty_of_space }, () => {
+    if is_small_and_full { set_free_space(0) }
     channels = [ghz_5(58, 80), ghz_5(106, 80)]
     replies = simulate(() => tasks.map_index(2, i => report_radar(channels[i], "room-{i}")))
     power_loss()
@@ -439,10 +474,13 @@ type Actions = List<Action> where it.size <= 12
 // A bar of three minutes is in force after one pause, and is gone from the disk after two.
 const pause = 130s
 
-test "the server agrees with a plain list of bars" (actions: Actions) {
+// What's free at the first start. The store only keeps a reserve of its own from about 21 MB.
+const disk_sizes = [plenty_of_space, 22_000_000, 16_000_000, 1_000_000]
+
+test "the server agrees with a plain list of bars" (actions: Actions, disk: u8) {
   choices: List<u16> = [52, 56, 60]
   region = `{"bar_minutes":3,"choices":[{"band":"5","width":20,"numbers":[52,56,60]}]}`
-  with_server(region: region, () => {
+  with_free_space(disk_sizes[disk % disk_sizes.size], region, () => {
     var pauses_left = Map<Radar, Int>()
     for action in actions {
       match action {
@@ -458,7 +496,6 @@ test "the server agrees with a plain list of bars" (actions: Actions) {
         :crash | :power_cut | :shutdown => {
           if action is :crash { kill() }
           if action is :power_cut { power_loss() }
-          set_free_space(plenty_of_space)  // The store needs room at startup, to make its reserve.
           start([])
           for _, edit left in pauses_left { left = 2 }
         }
