@@ -16,6 +16,7 @@
 10. Nothing that's remembered ever keeps me on a barred channel, or sends me to one.
 11. A neighbor's radio weighs no more for announcing extra networks, so long as my scan says that they share it. It weighs what one of them does: the strongest, then the busiest, then the one with the lowest BSSID.
 12. A scan with no `transmitter` has each of its networks counted by itself.
+13. A bar survives a restart, even when other files have filled my router's small disk. If the server started with 1 MB or more free, at least 1,000 reports get `barred` after that.
 
 ## Other rules
 - The spec's answers are stay and move. When every channel is barred neither is safe, so there's a third, `no_channel`.
@@ -36,7 +37,7 @@
 - A radio's own channel, a radar's or the table's has to be at a standard center if it's 40 MHz or more. If not, the request is `invalid`, as it is for a `max_width` below the current width.
 - Radar can be reported on any channel, even one that isn't in the table. Each report starts the bar's time again.
 - A bar stays saved for up to a minute after it ends, or longer if the disk is failing.
-- If the disk fills up, bars are still saved, in a reserve that's enough for about 18,000 reports. Once that's used up, or if the server starts on a full disk, reports get `not_saved` until there's room.
+- The reserve on disk is topped up at startup, after each save and every minute. Until it's whole, it takes all the space that's free.
 - All replies wait while a bar is being synced to disk.
 - A datagram gets no reply unless it's JSON with an integer `id` and a `type` of `scan` or `radar`, and no field that's given twice. The largest holds about 650 neighbors, or 480 if each has a `transmitter`.
 - The table is read once, at startup, and has to list at least one channel.

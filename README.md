@@ -79,8 +79,13 @@ A score is the radio's share of the channel in kHz: the width × 1000 / (1000 + 
 - At 20 MHz, any number in the band's range is taken for a channel. Check the table for typos, and report radar with its true width.
 - A radar report with an unknown or repeated field bars nothing. Only `barred` or `not_saved` means that the bar is in force.
 
+### If the disk is full
+The server sets 512 KB aside in the `--data` folder, so give it 1 MB free when it first starts. When other files have filled the disk, it frees 64 KB of that to save a bar, rewrites its data and takes back what's left. So reports don't use the reserve up, and their number has no limit, even after a restart on the full disk.
+
+Reports get `not_saved` until there's room if there was never any for the reserve, if other programs keep taking the space in the moment that it's free, or if the file system takes no writes even then.
+
 ### If the saved data is damaged
-The server exits with code 4 at startup, and gives no advice. Move the `--data` folder aside, and start it again. The folder holds nothing but the bars, which are then lost. So first leave the server off for `bar_minutes`, or else report each recent radar again before any access point scans.
+The server exits with code 4 at startup, and gives no advice. Move the `--data` folder aside, and start it again. The folder holds no data but the bars, which are then lost. So first leave the server off for `bar_minutes`, or else report each recent radar again before any access point scans.
 
 Not all damage is noticed. If the end of the data is lost after a crash or a power cut, the server starts without the bars that were there. And don't move or replace the folder while the server runs, or a restart loses the bars that were reported after that.
 
@@ -123,7 +128,8 @@ For every named scan, whatever is remembered:
 - **Reading requests and writing replies.** The proofs don't cover receiving a datagram, or what its JSON means. So these are tested: which datagrams count as requests, which requests are `invalid`, that a BSSID is the same in either case, and the text of each reply. So are reading the options and the table, and the defaults for `--margin` and `--confirm`.
 - **The standard.** Which wide channels exist, and that the frequencies in the claims are those of IEEE 802.11, are tested against values that were written out by hand. At 20 MHz, any number in the band's range is accepted.
 - **The table's order.** A tie is proved to go to the first of the table's channels as they were loaded. That loading keeps the file's order is tested.
-- **Bars over time.** The proofs cover one step at a time. That the steps together keep a bar through restarts, power cuts, a failing disk, a change of date, and a report that races its removal, is tested on the running server in simulation. So is that an ended bar leaves the disk, that the cleanup removes no more than it picked, and that bars are still saved when other files have filled the disk.
+- **Bars over time.** The proofs cover one step at a time. That the steps together keep a bar through restarts, power cuts, a failing disk, a change of date, and a report that races its removal, is tested on the running server in simulation. So is that an ended bar leaves the disk, and that the cleanup removes no more than it picked.
+- **A full disk.** In simulation, 1,000 reports are saved after other files have filled a disk that had 1 MB free. So is a bar on every channel, with power cuts among them, while other files take what's free after each. No real disk has been filled.
 - **Named radios over time.** The steps above are proved one by one. Long runs of them are compared with a log of every scan. Scans that arrive together, a change of date, and that a restart forgets every radio, are tested on the running server in simulation.
 - **Size.** A script gives the built server the largest scans, with and without `transmitter`, a memory full of the largest moves, a crowd and a kill.
 

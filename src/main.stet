@@ -4,6 +4,7 @@
 import cli
 import io
 import net
+import semaphore
 import serving
 import settings
 import system
@@ -14,6 +15,7 @@ import ./bars { Bars, LiveBars }
 import ./mesh { LiveMesh, Mesh }
 import ./policy { Confirm, Policy }
 import ./region { Region }
+import ./reserve { Reserve, ReserveFile, ReserveTurn }
 import ./saved_bars { database }
 import ./server
 
@@ -55,6 +57,7 @@ claim never uses server.advice_for except [server.answer]
 // Returns true if it was told to stop, and false if the socket failed.
 fn run(address: net.Address, policy: Policy) -> Bool {
   saved_bars.restore(policy.region.bar_duration())
+  reserve.top_up()
   socket = net.listen_udp(address.host, address.port)
   Console.line("listening on {address}")
   tasks.cancel_when(
@@ -73,11 +76,15 @@ fn main() -> u8 {
   options = cli.read<Options>("adviser")
   region = settings.json_file<Region>(options.region.path())
   policy = Policy { region, margin: options.margin, confirm: options.confirm }
+  folder = options.data.path()
   _serving = serving.begin()
-  with saved_state.Store = database.open_in(options.data.path()),
-      LiveBars = Bars.new(),
-      LiveMesh = Mesh.new() {
-    was_told_to_stop = database.upkeep().run(() => run(options.listen, policy))
-    if was_told_to_stop { 0 } else { io.report(1, "adviser: the socket failed") }
+  with Reserve = ReserveFile.new(folder), ReserveTurn = semaphore.Semaphore.new(1) {
+    // After a crash, the store takes no change until it has had room to copy its files.
+    with saved_state.Store = reserve.lend(() => database.open_in(folder)),
+        LiveBars = Bars.new(),
+        LiveMesh = Mesh.new() {
+      was_told_to_stop = database.upkeep().run(() => run(options.listen, policy))
+      if was_told_to_stop { 0 } else { io.report(1, "adviser: the socket failed") }
+    }
   }
 }

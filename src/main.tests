@@ -299,10 +299,11 @@ test "an ended bar is removed, though other files have filled the disk" {
   })
 }
 
-test "a server that starts with no free space heeds every bar, and saves new ones once there's room" {
+test "a server that starts with no space or reserve heeds every bar, and saves once there's room" {
   with_server(() => {
     expect report_radar(ghz_5(64)) == "barred"
     power_loss()
+    scenarios.remove_file("data/reserve")  // Earlier versions kept none.
     set_free_space(0)
     start([])
     expect report_radar(ghz_5(100)) == "not_saved"
@@ -313,6 +314,26 @@ test "a server that starts with no free space heeds every bar, and saves new one
     power_loss()
     start([])
     for current in [ghz_5(58, 80), ghz_5(106, 80)] { expect advice_for(current) == "move 42/80" }
+  })
+}
+
+test "a reserve that there was no room for is set aside within a minute of there being some" {
+  with_free_space(10_000, () => {
+    set_free_space(1_000_000)
+    wait(1m + 1s)
+    expect scenarios.read_file_bytes("data/reserve")?.size == 512 * 1024
+  })
+}
+
+test "reports don't use up the reserve, though other files take what's free after each" {
+  with_free_space(each(1_000_000, plenty_of_space), () => {
+    for _ in 0..200 {
+      set_free_space(0)
+      expect report_radar(ghz_5(64)) == "barred"
+    }
+
+    // The store's own reserve may be holding what was last lent.
+    expect (scenarios.read_file_bytes("data/reserve")?.size else 0) >= (512 - 64) * 1024
   })
 }
 

@@ -2,12 +2,14 @@
 // memory, so that radar is heeded even while the disk is full.
 //
 // No times are saved. A router can't tell how long it was off, so a restart begins each bar again.
+import error
 import tasks
 import server/rules
 import server/saved_state
 import server/store
 import ./bars
 import ./channels { Channel }
+import ./reserve
 
 const reconcile_interval = 1m
 
@@ -48,18 +50,37 @@ fn State.remove_unless_renewed(edit self, ended: SavedBar) {
   if @bars.get(key(ended.channel))?.saves == ended.saves { @bars.remove(key(ended.channel)) }
 }
 
+// Runs a change, and if the disk is full, runs it again in space from the reserve.
+fn with_room(change: fn() fails error.Error) {
+  change() catch error.Error { cause: :full, .. } {
+    reserve.lend(() => {
+      change()
+
+      // The store's files grow with each change until they're rewritten, and would use up the
+      // reserve.
+      database.erase_removed_data() catch e { Log.line("couldn't rewrite the saved bars: {e}") }
+    })
+  }
+
+  // The store's own reserve soaks up what's lent, and frees it again at later changes.
+  reserve.top_up()
+}
+
 // Returns once the bar is on disk. Put it in LiveBars first, or `reconcile` could remove it.
 pub fn save(channel: Channel) {
   claim before State.save(_, saved) { saved == channel }
-  claim never uses store.Table.remove except [saved_state.Database.change]
+  claim never uses store.Table.remove except [
+    saved_state.Database.change,
+    saved_state.Database.erase_removed_data,
+  ]
   claim if succeeds {
     State.save(_, channel) returned _ and saved_state.Database.change returned _
   }
 
-  database.change(rules.no_caller(), (state, tx) => {
+  with_room(() => database.change(rules.no_caller(), (state, tx) => {
     tx.allow_when_full()  // A router's disk is small, and its logs can fill it.
     state.save(channel)
-  })
+  }))
 }
 
 fn on_disk() -> List<SavedBar> {
@@ -97,11 +118,12 @@ fn reconcile() {
       and (any bars.barred_now returned barred { not barred.has(ended.channel) })
   }
 
-  // No row is removed without that check. The exception for `change` covers the store's own rows,
-  // and not the closures here.
+  // No row is removed without that check. The exceptions for the database cover the store's own
+  // rows, and not the closures here.
   claim never uses store.Table.remove except [
     State.remove_unless_renewed,
     saved_state.Database.change,
+    saved_state.Database.erase_removed_data,
   ]
 
   // Unless the disk fails, every bar that's in force ends up on it.
@@ -121,7 +143,9 @@ fn reconcile() {
 
   for bar in saved {
     if not barred.has(bar.channel) {
-      database.change(rules.no_caller(), (state, _) => state.remove_unless_renewed(bar))
+      with_room(
+        () => database.change(rules.no_caller(), (state, _) => state.remove_unless_renewed(bar))
+      )
     }
   }
 }
@@ -130,5 +154,6 @@ fn reconcile() {
 pub fn keep_up_to_date() {
   while tasks.sleep(reconcile_interval) is :woke {
     tasks.isolated(reconcile) catch e { Log.line("couldn't update the saved bars: {e}") }
+    reserve.top_up()
   }
 }
