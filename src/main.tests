@@ -1145,3 +1145,73 @@ test "a move doesn't change which of a network's listings gives its transmitter"
     expect told(2, scan_of_b) == "move to 42 for gain (53333 to 80000)"
   })
 }
+
+// An ordinary neighbor's listing, with `value` as the JSON of one of its numbers.
+fn announcing(id: u8, number: u16, field: Str, value: Str) -> Text {
+  listing = json.encode(heard(id, number))
+  (before, after) = listing.cut_text("\"{field}\":")
+  rest = after else panic("there's no such field")
+  "{before}\"{field}\":{value}{rest[rest.find_in(ascii_set(",}")) else 0..]}"
+}
+
+// What `reply` would be with this many networks ignored.
+fn ignoring(count: Int, reply: Str) -> Text {
+  if count == 0 { reply } else { reply[..reply.size - 1] + ",\"ignored\":{count}\}" }
+}
+
+test "listings with odd numbers are left out, and the radio is told to leave a radar's channel" {
+  with_server(region: two_channels, () => {
+    expect report_radar(ghz_5(36)) == "barred"
+    reply = reply_to_scan(ghz_5(42, 80), [
+      announcing(n1, 58, "width", "10"),
+      announcing(n2, 58, "busy", "101"),
+      json.encode(heard(n3, 58)),
+    ])
+    expect reply
+      == `{"type":"move","id":1,"reason":"radar",`
+        + `"current":{"channel":{"band":"5","number":42,"width":80},"score":80000,"sources":[]},`
+        + `"target":{"channel":{"band":"5","number":58,"width":80},"score":53333,"sources":[`
+        + `{"bssid":"02:00:00:00:00:3a","channel":{"band":"5","number":58,"width":80},"load":500}]},`
+        + `"ignored":2}`
+  })
+}
+
+test "a network's other listings count when its odd ones are left out" {
+  ordinary = json.encode(heard(n1, 42))
+  too_busy = announcing(n1, 42, "busy", "255").replace("-45", "-40")
+  too_faint = announcing(n1, 42, "signal", "-200").replace("1a", "1A")
+  with_server(region: two_channels, () => {
+    expect told(1, unnamed_scan(42, [heard(n1, 42)])) == "move to 58 for gain (53333 to 80000)"
+    plain = reply_to_scan(ghz_5(42, 80), [ordinary])
+    expect not plain.contains("ignored")
+    expect reply_to_scan(ghz_5(42, 80), [too_busy, too_faint, ordinary]) == ignoring(1, plain)
+    expect reply_to_scan(ghz_5(42, 80), [announcing(n1, 42, "number", "-1")])
+      == `{"type":"stay","id":1,"current":{"channel":{"band":"5","number":42,"width":80},`
+        + `"score":80000,"sources":[]},"ignored":1}`
+  })
+}
+
+test "anything else that's wrong in a listing makes the scan invalid, even in an odd one" {
+  ordinary = json.encode(heard(n1, 42))
+  odd = announcing(n1, 42, "width", "10")
+  with_server(() => {
+    for listing in [ordinary, odd] {
+      for (good, bad) in [
+        (`,"busy":50`, ""),
+        (`50`, `"high"`),
+        (`50`, `"50"`),
+        (`50`, `50.0`),
+        (`50`, `500.5`),
+        (`50`, `5e3`),
+        (`50`, `null`),
+        (`02:00:00:00:00:1a`, "kitchen"),
+        (`"band":"5"`, `"band":"60"`),
+        (`"busy":50`, `"busy":50,"transmitter":null`),
+        (`"busy":50`, `"busy":50,"name":"kitchen"`),
+      ] {
+        reply = reply_to_scan(ghz_5(42, 80), [odd, listing.replace(good, bad)])
+        expect type_of(reply) == "invalid" and not reply.contains("ignored")
+      }
+    }
+  })
+}
