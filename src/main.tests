@@ -1,5 +1,6 @@
 // These tests run the real main on a simulated network and clock.
 import json
+import random
 import tasks
 import server/scenarios {
   checkpoint, kill, move_clock, power_loss, set_disk_fault, send_sigterm, start, wait, write_file,
@@ -1212,6 +1213,58 @@ test "anything else that's wrong in a listing makes the scan invalid, even in an
         reply = reply_to_scan(ghz_5(42, 80), [odd, listing.replace(good, bad)])
         expect type_of(reply) == "invalid" and not reply.contains("ignored")
       }
+    }
+  })
+}
+
+const beyond_64_bits: List<Text> = ["9223372036854775808", "-" + "9".repeat(400)]
+
+// For each of a listing's numbers, values that are in its range and values that aren't.
+table Field | in_range: List<Int>    | out_of_range: List<Int> {
+  number    | [0, 42, 58, 65_535]    | [-1, 65_536, 65_578]
+  width     | [20, 40, 80, 160, 320] | [-20, 0, 10, 21, 240, 640]
+  signal    | [-128, -70, -45, 127]  | [-129, 128, 211]
+  busy      | [0, 50, 100]           | [-1, 101, 255]
+}
+
+// Returns the JSON of a value for the field, and whether it's in range.
+fn draw_number(field: Field, edit rng: random.Rng) -> (Text, Bool) {
+  match rng.below(16) {
+    0 => (beyond_64_bits[rng.below(2)], false)
+    1 => ("{(1 - 2 * rng.below(2)) * (65_536 + rng.below(Int.max_value() - 65_536))}", false)
+    2 => ("{field.out_of_range[rng.below(field.out_of_range.size)]}", false)
+    else => ("{field.in_range[rng.below(field.in_range.size)]}", true)
+  }
+}
+
+// Network 0 is the radio's own, and 1 may be its name. With radar on 36 it's told to move, and with
+// radar on 52 as well, that there's no channel.
+test "whatever integers neighbors announce, the advice is that for the listings in range" (
+  seed: u32,
+) {
+  var rng = random.new(seed)
+  with_eager_server(two_channels, () => {
+    for radar in [ghz_5(100), ghz_5(36), ghz_5(52)] {
+      expect report_radar(radar) == "barred"
+      var listings = List<Text>(), in_range = List<Text>(), ignored = Set<Int>()
+      for _ in 0..rng.below(10) {
+        id = rng.below(5)
+        numbers = Field.all.map(field => draw_number(field, edit rng))
+        band = if rng.below(4) == 0 { "6" } else { "5" }
+        listing =
+          "\{\"bssid\":\"{network(u8(id))}\",\"transmitter\":\"{network(u8(rng.below(5)))}\","
+            + "\"channel\":\{\"band\":\"{band}\",\"number\":{numbers[0].0},\"width\":{numbers[1].0}\},"
+            + "\"signal\":{numbers[2].0},\"busy\":{numbers[3].0}\}"
+        listings.push(listing)
+        if numbers.all(number => number.1) { in_range.push(listing) } else { ignored.add(id) }
+      }
+
+      fields = `"max_width":80,"current":{"band":"5","number":42,"width":80},"own":["02:00:00:00:00:00"],`
+        + if rng.below(2) == 0 { `"radio":"02:00:00:00:00:01",` } else { "" }
+      plain = ask("scan", fields + "\"neighbors\":[{in_range.join(",")}]", "hall")
+      expect type_of(plain) is "stay" | "move" | "no_channel" and not plain.contains("ignored")
+      expect ask("scan", fields + "\"neighbors\":[{listings.join(",")}]", "hall")
+        == ignoring(ignored.size, plain)
     }
   })
 }
