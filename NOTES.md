@@ -10,7 +10,7 @@
 4. A neighbor that's listed twice in my scan counts once.
 5. A bar lasts its whole time, even if the router restarts or its date is set. A restored bar's whole time is what the table says at the restart.
 6. I'm told that there's no channel only when none is permitted, and a move is always to the best one.
-7. A neighbor can't keep me from getting advice by announcing an odd channel number.
+7. No number that a neighbor announces can keep me from getting advice.
 8. However close together my named radios scan, each is advised knowing where the others have just been sent.
 9. My named radio leaves a permitted channel only after the set number of scans in a row have each shown a gain above the margin, and resending its latest scan never hurries that.
 10. Nothing that's remembered ever keeps me on a barred channel, or sends me to one.
@@ -33,6 +33,7 @@
 - A resent scan takes the last one's place even if its contents differ. So it can break a row, or mend one that its first copy broke.
 - A 65th radio's scan is answered before the oldest radio is displaced, so that radio's move still counts in it.
 - A `radio` of `null` is `invalid`.
+- An integer is written with no point, exponent or quotes. So a listing whose `busy` has 400 digits is left out, but a `busy` of 50.0 makes the scan `invalid`.
 - Sources with the same load go in order of BSSID, and a neighbor with no load isn't one.
 - A radio's own channel, a radar's or the table's has to be at a standard center if it's 40 MHz or more. If not, the request is `invalid`, as it is for a `max_width` below the current width.
 - Radar can be reported on any channel, even one that isn't in the table. Each report starts the bar's time again.

@@ -41,6 +41,11 @@ A **radar** report bars its channel for every access point. A **scan** is from o
 | `not_saved` | | The bar is in force, but a restart could lose it. Report it again. |
 | `invalid` | `message` | A field is missing, unknown or out of range. |
 
+## Odd listings
+A neighbor's `number` is from 0 to 65,535, its `width` is 20, 40, 80, 160 or 320, its `signal` is from -128 to 127, and its `busy` is from 0 to 100. A listing with any other integer in one of those is left out, as if it hadn't been sent, and that network's other listings still count.
+
+The advice then has one more field, `ignored`: how many different BSSIDs had a listing left out, whatever their band or owner. Anything else that's wrong, even in such a listing, makes the scan `invalid`.
+
 ## Networks that share a radio
 One radio next door often announces several networks, each reporting the same busy time. So a neighbor may have a `transmitter`: a BSSID, in either case, that names the radio it comes from, and that needn't be in the scan. Without the field, a network's transmitter is its own `bssid`. Any other value, `null` included, makes the scan `invalid`.
 

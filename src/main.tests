@@ -583,7 +583,7 @@ test "whatever channel a neighbor announces, it counts by its frequencies, and r
   })
 }
 
-test "a scan that's out of range or misspelled is refused" {
+test "a scan that's out of range or misspelled is refused, but not for a neighbor's numbers" {
   scan = `"max_width":40,"own":[],"current":{"band":"5","number":38,"width":40},"neighbors":[`
     + `{"bssid":"02:00:00:00:00:aa","channel":{"band":"6","number":1,"width":20},"signal":-50,"busy":100}]`
   with_server(() => {
@@ -594,12 +594,14 @@ test "a scan that's out of range or misspelled is refused" {
       (`"own"`, `"owned"`),
       (`"band":"6"`, `"band":"60"`),
       (`:aa`, ""),
-      (`-50`, `-129`),
-      (`100`, `101`),
-      (`100`, `-1`),
       (`,"busy":100`, ""),
     ] {
       expect type_of(ask("scan", scan.replace(good, bad), "hall")) == "invalid"
+    }
+
+    plain = ask("scan", scan, "hall")
+    for (good, odd) in [(`-50`, `-129`), (`100`, `101`), (`100`, `-1`)] {
+      expect ask("scan", scan.replace(good, odd), "hall") == ignoring(1, plain)
     }
   })
 }
@@ -1157,7 +1159,7 @@ fn announcing(id: u8, number: u16, field: Str, value: Str) -> Text {
 
 // What `reply` would be with this many networks ignored.
 fn ignoring(count: Int, reply: Str) -> Text {
-  if count == 0 { reply } else { reply[..reply.size - 1] + ",\"ignored\":{count}\}" }
+  if count == 0 { reply } else { reply.replace(`"id":1,`, "\"id\":1,\"ignored\":{count},") }
 }
 
 test "listings with odd numbers are left out, and the radio is told to leave a radar's channel" {
@@ -1169,11 +1171,10 @@ test "listings with odd numbers are left out, and the radio is told to leave a r
       json.encode(heard(n3, 58)),
     ])
     expect reply
-      == `{"type":"move","id":1,"reason":"radar",`
+      == `{"type":"move","id":1,"ignored":2,"reason":"radar",`
         + `"current":{"channel":{"band":"5","number":42,"width":80},"score":80000,"sources":[]},`
         + `"target":{"channel":{"band":"5","number":58,"width":80},"score":53333,"sources":[`
-        + `{"bssid":"02:00:00:00:00:3a","channel":{"band":"5","number":58,"width":80},"load":500}]},`
-        + `"ignored":2}`
+        + `{"bssid":"02:00:00:00:00:3a","channel":{"band":"5","number":58,"width":80},"load":500}]}}`
   })
 }
 
@@ -1187,8 +1188,8 @@ test "a network's other listings count when its odd ones are left out" {
     expect not plain.contains("ignored")
     expect reply_to_scan(ghz_5(42, 80), [too_busy, too_faint, ordinary]) == ignoring(1, plain)
     expect reply_to_scan(ghz_5(42, 80), [announcing(n1, 42, "number", "-1")])
-      == `{"type":"stay","id":1,"current":{"channel":{"band":"5","number":42,"width":80},`
-        + `"score":80000,"sources":[]},"ignored":1}`
+      == `{"type":"stay","id":1,"ignored":1,"current":{"channel":{"band":"5","number":42,"width":80},`
+        + `"score":80000,"sources":[]}}`
   })
 }
 

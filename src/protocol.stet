@@ -3,7 +3,7 @@ import format { Flat }
 import json { Json }
 import ./advice { Advice, Move, NoChannel, Stay }
 import ./channels { Channel }
-import ./scan { Scan }
+import ./listings { SentScan }
 
 pub const max_datagram_size = 65_535
 
@@ -11,7 +11,7 @@ pub const max_datagram_size = 65_535
 pub type RequestId = Int
 
 pub data RadarReport { channel: Channel }
-pub type Request = scan(Scan) | radar(RadarReport)
+pub type Request = scan(SentScan) | radar(RadarReport)
 pub Request is Json { tag = :member("type") }
 
 pub data Bar { channel: Channel, minutes: Int }
@@ -44,6 +44,9 @@ pub fn Answer.of(take advice: Advice) -> Answer {
   }
 }
 
+// `ignored` is how many networks had a listing left out of a scan.
+pub data Reply is Json { answer: Flat<Answer>, ignored: Int? = none }
+
 // Either a request or a reply.
 data Message<T> { id: RequestId, body: Flat<T> }
 
@@ -62,6 +65,6 @@ pub fn read_request(datagram: [u8]) -> Request fails json.Error {
   json.decode_strict<Message<Request>>(datagram).body.value
 }
 
-pub fn write_reply(id: RequestId, take answer: Answer) -> Text {
-  json.encode(Message { id, body: Flat(answer) })
+pub fn write_reply(id: RequestId, take reply: Reply) -> Text {
+  json.encode(Message { id, body: Flat(reply) })
 }

@@ -13,17 +13,17 @@ pub data Neighbor {
   transmitter: Bssid? = none,  // the radio that it comes from
 }
 
-pub Neighbor is Json { null_is_none = false }
-
 pub data Scan {
   radio: Bssid? = none,  // its name, if the server is to remember it
   current: Channel,
   max_width: Width,       // the widest channel that the radio can use
   own: List<Bssid> = [],  // the networks that move when this radio does
   neighbors: List<Neighbor>,
-} where current.width <= max_width, "max_width can't be less than the current channel's width"
+} where current.width <= max_width
 
-pub Scan is Json { null_is_none = false }
+// Only tests write these. The server reads a `listings.SentScan`.
+pub Neighbor is Json
+pub Scan is Json
 
 // A radio that counted its own network would find every channel better than the one it's on.
 pub spec fn Scan.competes_with(self, neighbor: Neighbor) -> Bool {

@@ -1,4 +1,5 @@
 // Receives datagrams, and answers each in a task of its own.
+import format { Flat }
 import net
 import tasks
 import ./advice { Advice, advise }
@@ -6,7 +7,7 @@ import ./bars
 import ./channels { Channel }
 import ./mesh { LiveMesh }
 import ./policy { Policy }
-import ./protocol { Answer, Bar, Problem, RequestId }
+import ./protocol { Answer, Bar, Problem, Reply, RequestId }
 import ./region { Region }
 import ./saved_bars
 import ./scan { Scan }
@@ -61,31 +62,43 @@ fn reply_to(socket: net.Socket, policy: Policy, datagram: Datagram) {
   _ = Udp.reply(socket, datagram.sender, reply)
 }
 
-fn answer(policy: Policy, id: RequestId, datagram: [u8]) -> Answer {
+fn answer(policy: Policy, id: RequestId, datagram: [u8]) -> Reply {
   claim if protocol.read_request(datagram) returns request {
     match request {
-      :scan(scan) => bars.bar_from_now never called
+      :scan(sent) => bars.bar_from_now never called
+        and result.ignored == sent.ignored()
         and any advice_for(under, asked, by) returned given {
-          under == id and asked == scan and by == policy and result.advice() == given
+          under == id
+            and asked == sent.scan()
+            and by == policy
+            and result.answer.value.advice() == given
         }
-      :radar(report) => any bar_channel(channel, region) returned given {
-        channel == report.channel and region == policy.region and given == result
+      :radar(report) => result.ignored is none and any bar_channel(channel, region) returned given {
+        channel == report.channel and region == policy.region and given == result.answer.value
       }
     }
   } else {
-    result is :invalid(_) and bars.bar_from_now never called
+    result.answer.value is :invalid(_) and result.ignored is none and bars.bar_from_now never called
   }
 
   // Nothing but a valid scan changes what's remembered, and it's only advised once.
   claim advice_for.calls.size <= 1
   claim before advice_for(_, asked, _) {
-    protocol.read_request(datagram) returns request and request == :scan(asked)
+    protocol.read_request(datagram) returns request
+      and request is :scan(sent)
+      and asked == sent.scan()
   }
 
-  request = protocol.read_request(datagram) catch e { return :invalid(Problem { message: "{e}" }) }
+  request = protocol.read_request(datagram) catch e {
+    return Reply { answer: Flat(Answer.invalid(Problem { message: "{e}" })) }
+  }
+
   match request {
-    :scan(scan) => Answer.of(advice_for(id, scan, policy))
-    :radar(report) => bar_channel(report.channel, policy.region)
+    :scan(sent) => Reply {
+      answer: Flat(Answer.of(advice_for(id, sent.scan(), policy))),
+      ignored: sent.ignored(),
+    }
+    :radar(report) => Reply { answer: Flat(bar_channel(report.channel, policy.region)) }
   }
 }
 
