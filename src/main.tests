@@ -724,8 +724,11 @@ fn reply_to(id: Int, scan: Scan, from: Str = "hall") -> Text {
 }
 
 // Sends a scan, and returns its reply in short.
-fn told(id: Int, scan: Scan, from: Str = "hall") -> Text {
-  reply = json.parse(reply_to(id, scan, from))
+fn told(id: Int, scan: Scan, from: Str = "hall") -> Text { in_short(reply_to(id, scan, from)) }
+
+fn in_short(text: Str) -> Text {
+  reply = json.parse(text)
+  if type_of(text) == "invalid" { return "invalid" }
   score = reply.at("current").at("score").int()
   kind = reply.at("type").text()
   if reply.at("waiting").opt_int() is some(waiting) { return "{kind}, waiting {waiting}" }
@@ -1267,5 +1270,60 @@ test "whatever integers neighbors announce, the advice is that for the listings 
       expect ask("scan", fields + "\"neighbors\":[{listings.join(",")}]", "hall")
         == ignoring(ignored.size, plain)
     }
+  })
+}
+
+const three_channels =
+  `{"bar_minutes":30,"choices":[{"band":"5","width":80,"numbers":[42,58,106]}]}`
+
+// Sends a scan with `limits` among its fields.
+fn reply_within(limits: Str, scan: Scan) -> Text {
+  ask("scan", json.encode(scan).trim_prefix("\{").trim_suffix("}") + limits, "hall")
+}
+
+test "a radio is only sent to a channel that lies within its limits" {
+  scan = each(unnamed_scan(58, [heard(n1, 42)]), scan_by(a, 58, [heard(n1, 42)]))
+  with_server(region: three_channels, () => {
+    expect report_radar(ghz_5(52)) == "barred"
+    for limits in [`,"min_mhz":5170,"max_mhz":5330`, `,"max_mhz":5569`] {
+      expect in_short(reply_within(limits, scan)) == "move to 42 for radar (80000 to 53333)"
+    }
+
+    endless = "9".repeat(30)
+    for limits in [`,"max_mhz":5570`, "", ",\"min_mhz\":-{endless},\"max_mhz\":{endless}"] {
+      expect in_short(reply_within(limits, scan)) == "move to 106 for radar (80000 to 80000)"
+    }
+
+    expect reply_within(`,"min_mhz":5171,"max_mhz":5330`, scan)
+      .starts_with(`{"type":"no_channel","id":1,"reason":"radar",`)
+  })
+}
+
+test "limits have to be integers that take in the current channel" {
+  with_server(region: three_channels, () => {
+    scan = unnamed_scan(58, [heard(n1, 42)])
+    for limits in [
+      `,"max_mhz":5329`,
+      `,"min_mhz":5251`,
+      `,"min_mhz":5330,"max_mhz":5250`,
+      `,"min_mhz":` + "9".repeat(30),
+      `,"max_mhz":-` + "9".repeat(30),
+      `,"min_mhz":null`,
+      `,"max_mhz":null`,
+      `,"min_mhz":"5170"`,
+      `,"max_mhz":"9007199254740993"`,
+      `,"max_mhz":5330.0`,
+    ] {
+      expect type_of(reply_within(limits, scan)) == "invalid"
+    }
+  })
+}
+
+test "limits change no score, and leave out no neighbor" {
+  // Half of this neighbor is below the radio's lowest frequency.
+  scan = unnamed_scan(58, [neighbor(n1, ghz_5(50, 160), signal: -45, busy: 10)])
+  with_server(region: two_channels, () => {
+    expect told(1, scan) == "stay (72727)"
+    expect reply_within(`,"min_mhz":5250,"max_mhz":5330`, scan) == reply_to(1, scan)
   })
 }
