@@ -69,6 +69,13 @@ pub fn advise(scan: Scan, region: Region, barred: [Channel], margin: Margin) -> 
     }
   }
 
+  // Not one MHz of it is outside the radio's limits.
+  claim if result.recommended() is some(channel) {
+    every mhz: Int {
+      if channel.covers(mhz) { scan.reaches(mhz) }
+    }
+  }
+
   // A permitted channel is recommended whenever there is one.
   claim match result.recommended() {
     some(channel) => is_permitted(channel, scan, region, barred)

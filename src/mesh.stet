@@ -44,6 +44,13 @@ pub fn Mesh.advise(
     }
   }
 
+  // Not one MHz of it is outside the radio's limits.
+  claim if result.recommended() is some(channel) {
+    every mhz: Int {
+      if channel.covers(mhz) { scan.reaches(mhz) }
+    }
+  }
+
   // A permitted channel is recommended whenever there is one.
   claim match result.recommended() {
     some(channel) => is_permitted(channel, scan, policy.region, barred)

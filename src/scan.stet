@@ -17,6 +17,8 @@ pub data Scan {
   radio: Bssid? = none,  // its name, if the server is to remember it
   current: Channel,
   max_width: Width,       // the widest channel that the radio can use
+  min_mhz: Int? = none,   // the lowest frequency that it can use
+  max_mhz: Int? = none,   // the highest
   own: List<Bssid> = [],  // the networks that move when this radio does
   neighbors: List<Neighbor>,
 } where current.width <= max_width
@@ -24,6 +26,12 @@ pub data Scan {
 // Only tests write these. The server reads a `listings.SentScan`.
 pub Neighbor is Json
 pub Scan is Json
+
+// Whether the radio can use the 1 MHz that begins at `mhz`.
+pub spec fn Scan.reaches(self, mhz: Int) -> Bool {
+  (if @min_mhz is some(lowest) { lowest <= mhz })
+    and (if @max_mhz is some(highest) { mhz < highest })
+}
 
 // A radio that counted its own network would find every channel better than the one it's on.
 pub spec fn Scan.competes_with(self, neighbor: Neighbor) -> Bool {
@@ -63,6 +71,8 @@ pub spec fn Scan.hears_same_as(self, other: Scan) -> Bool {
   @radio == other.radio
     and @current == other.current
     and @max_width == other.max_width
+    and @min_mhz == other.min_mhz
+    and @max_mhz == other.max_mhz
     and @own == other.own
     and (every listed in @neighbors { other.neighbors.has(listed) })
     and (every listed in other.neighbors { @neighbors.has(listed) })
