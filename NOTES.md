@@ -17,6 +17,7 @@
 11. A neighbor's radio weighs no more for announcing extra networks, so long as my scan says that they share it. It weighs what one of them does: the strongest, then the busiest, then the one with the lowest BSSID.
 12. A scan with no `transmitter` has each of its networks counted by itself.
 13. A bar survives a restart, even when other files have filled my router's small disk. If the server started with 1 MB or more free, at least 1,000 reports get `barred` after that.
+14. I'm never told to use a frequency outside the limits that my scan gives.
 
 ## Other rules
 - The spec's answers are stay and move. When every channel is barred neither is safe, so there's a third, `no_channel`.
@@ -29,6 +30,7 @@
 - A network is known by its BSSID, in upper or lower case. Of its listings the strongest counts, then the busiest, the widest and the highest numbered. After that, one with a transmitter other than itself counts, and then the one with the highest transmitter.
 - Transmitters aren't followed in a chain. If N1 gives T and N2 gives N1, those are two transmitters, and both networks count.
 - A move under way only shifts a listing that counts. So one of the mover's networks that's heard only in another band, that's in the scanning radio's own `own`, or that's passed over for another with its transmitter, still adds nothing.
+- Another radio's move counts even if its target is outside the scanning radio's limits.
 - A move whose target was barred counts again if the bar ends within its two minutes.
 - A resent scan takes the last one's place even if its contents differ. So it can break a row, or mend one that its first copy broke.
 - A 65th radio's scan is answered before the oldest radio is displaced, so that radio's move still counts in it.

@@ -31,6 +31,8 @@ ask '{"type":"scan","id":2,"max_width":80,"current":{"band":"5","number":58,"wid
 
 A **radar** report bars its channel for every access point. A **scan** is from one radio, and has its `current` channel, the `max_width` that it can use, and its `neighbors`, each with a `signal` in dBm and the percentage of time that it's `busy`. It may list under `own` the BSSIDs that move with the radio, which don't count against it. It may also name its `radio` by a BSSID, which counts as listed in `own`.
 
+A radio that covers only part of its band gives `min_mhz`, `max_mhz` or both: integers for the lowest and highest frequency that it can use, such as 5170 and 5330 for channels 36 to 64. It's then only told to use a channel whose whole width lies within them, and which may end exactly at one. They change no score, and leave out no neighbor. The scan is `invalid` if `current` doesn't lie within them, or if either is anything but an integer, `null` included.
+
 | Reply | Fields | Meaning |
 |-|-|-|
 | `stay` | `current` | No move is worth its disruption. |

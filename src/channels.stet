@@ -88,6 +88,15 @@ pub fn Span.overlaps(self, other: Span) -> Bool {
   @shared_mhz(other) > 0
 }
 
+// A channel may end exactly at a limit, and one that's none doesn't apply.
+pub fn Span.lies_within(self, min_mhz: Int?, max_mhz: Int?) -> Bool {
+  spec lowest = @standard_center() - @width / 2
+  spec highest = @standard_center() + @width / 2
+  claim result == (lowest >= (min_mhz else lowest) and highest <= (max_mhz else highest))
+
+  (min_mhz else @low_mhz()) <= @low_mhz() and @high_mhz() <= (max_mhz else @high_mhz())
+}
+
 // This is why a radio can ignore the neighbors in other bands.
 pub proof fn bands_never_overlap(a: Channel, b: Channel) {
   claim if a.overlaps(b) { a.band == b.band }

@@ -76,9 +76,14 @@ pub type SentScan {
   radio: Bssid? = none,
   current: Channel,
   max_width: Width,
+  min_mhz: AnyInt? = none,
+  max_mhz: AnyInt? = none,
   own: List<Bssid> = [],
   neighbors: List<Listing>,
-} where current.width <= max_width, "max_width can't be less than the current channel's width"
+}
+  where current.width <= max_width, "max_width can't be less than the current channel's width",
+    current.lies_within(min_mhz?.value, max_mhz?.value),
+    "the current channel has to lie within min_mhz and max_mhz"
 
 pub SentScan is Json { null_is_none = false }
 
@@ -97,9 +102,18 @@ pub fn SentScan.scan(self) -> Scan {
   // The rest is as it was sent.
   claim result.radio == @radio and result.own == @own
   claim result.current == @current and result.max_width == @max_width
+  claim result.min_mhz == @min_mhz?.value and result.max_mhz == @max_mhz?.value
 
   neighbors = @neighbors.filter_map(listing => listing.neighbor())
-  Scan { radio: @radio, current: @current, max_width: @max_width, own: @own, neighbors }
+  Scan {
+    radio: @radio,
+    current: @current,
+    max_width: @max_width,
+    min_mhz: @min_mhz?.value,
+    max_mhz: @max_mhz?.value,
+    own: @own,
+    neighbors,
+  }
 }
 
 // How many networks have a listing that's left out, or none if none has.

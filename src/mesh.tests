@@ -50,7 +50,7 @@ fn Model.answer(
     }
   }
 
-  plain = Scan { current: scan.current, max_width: scan.max_width, neighbors }
+  plain = Scan { ..scan, radio: none, own: [], neighbors }
   var answer = advice.advise(plain, policy.region, barred, policy.margin)
   if @log.find_last_where(logged => logged.name == name) is some(at) and @log[at].id == id {
     _ = @log.remove(at)
@@ -98,10 +98,12 @@ fn random_scan(edit rng: random.Rng) -> Scan {
     if rng.below(2) == 0 { sent_by(u8(rng.below(6)), listing) } else { listing }
   })
 
+  current = currents[rng.below(currents.size)]
   Scan {
     radio: network(u8(rng.below(3))),
-    current: currents[rng.below(currents.size)],
+    current,
     max_width: 80,
+    max_mhz: if current.number <= 58 and rng.below(3) == 0 { 5330 } else { none },
     own: List.filled_by(rng.below(3), _ => network(u8(rng.below(5)))),
     neighbors,
   }

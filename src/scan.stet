@@ -21,7 +21,7 @@ pub data Scan {
   max_mhz: Int? = none,   // the highest
   own: List<Bssid> = [],  // the networks that move when this radio does
   neighbors: List<Neighbor>,
-} where current.width <= max_width
+} where current.width <= max_width, current.lies_within(min_mhz, max_mhz)
 
 // Only tests write these. The server reads a `listings.SentScan`.
 pub Neighbor is Json
