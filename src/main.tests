@@ -964,6 +964,49 @@ test "a move lasts two minutes from the last time it was advised, whatever the d
   })
 }
 
+test "a mover that scans from its target still counts there, for the rest of its two minutes" {
+  scan_of_b = scan_by(b, 42, [heard(a, 42)])
+  with_eager_server(two_channels, () => {
+    expect told(1, scan_by(a, 42, [heard(b, 42)])) == "move to 58 for gain (53333 to 80000)"
+    wait(1m)
+    expect told(2, scan_by(a, 58, [heard(b, 42)])) == "stay (80000)"
+    expect told(1, scan_of_b) == "stay (80000)"
+    expect sources_in(reply_to(1, scan_of_b)).is_empty()
+    wait(1m)
+    expect told(2, scan_of_b) == "move to 58 for gain (53333 to 80000)"
+  })
+}
+
+test "a mover that's told to stay anywhere else has no move under way" {
+  with_eager_server(two_channels, () => {
+    expect told(1, scan_by(a, 42, [heard(b, 42)])) == "move to 58 for gain (53333 to 80000)"
+    wait(1m)
+    expect told(2, scan_by(a, 42)) == "stay (80000)"
+    expect told(1, scan_by(b, 42, [heard(a, 42)])) == "move to 58 for gain (53333 to 80000)"
+  })
+}
+
+test "a mover that's waiting on its target keeps its move, with the networks that it had" {
+  with_server(region: four_channels, () => {
+    expect told(1, Scan { ..crowded(a, 138), own: [network(a2)] })
+      == "move to 42 for not_in_table (53333 to 80000)"
+    expect told(2, Scan { ..crowded(a), own: [network(n1)] }) == "stay, waiting 2"
+    expect sources_in(reply_to(1, scan_by(b, 42, [heard(a2, 138), heard(n1, 138)])))
+      == on_channel(42, [a2])
+  })
+}
+
+test "a scan from its target doesn't make a move the latest" {
+  with_eager_server(() => {
+    expect told(1, Scan { ..crowded(a), own: [network(a2)] })
+      == "move to 58 for gain (53333 to 80000)"
+    expect told(1, Scan { ..scan_by(c, 42, [heard(s, 42), heard(a, 42)]), own: [network(a2)] })
+      == "move to 106 for gain (53333 to 80000)"
+    expect told(2, scan_by(a, 58)) == "stay (80000)"
+    expect sources_in(reply_to(1, scan_by(b, 106, [heard(a2, 42)]))) == on_channel(106, [a2])
+  })
+}
+
 test "a radio that's waiting, or that has no name, has no move under way" {
   with_server(region: four_channels, () => {
     expect told(1, crowded(a)) == "stay, waiting 2"
