@@ -12,6 +12,8 @@ data Logged {
   at: MonotonicTime,
   called_for_move: Bool,
   sent_to: Channel?,
+  stayed: Bool,
+  was_resent: Bool = false,
 }
 
 // The scans of the radios that are remembered, oldest first.
@@ -27,6 +29,19 @@ fn Model.last_scans(self) -> List<Logged> {
   found
 }
 
+// The scans that were told to move, and whose radios have only been told to stay on the target
+// since. The newest is first.
+fn Model.unended_moves(self) -> List<Logged> {
+  var found = List<Logged>()
+  for at, mover in reverse @log {
+    target = mover.sent_to else continue
+    since = @log[at + 1..].filter(later => later.name == mover.name)
+    if since.all(later => later.stayed and later.scan.current == target) { found.push(mover) }
+  }
+
+  found
+}
+
 fn Model.answer(
   edit self,
   name: Bssid,
@@ -36,10 +51,10 @@ fn Model.answer(
   barred: [Channel],
   now: MonotonicTime,
 ) -> Advice {
-  last_scans = @last_scans()
+  moves = @unended_moves()
   var neighbors = Scan { ..scan, radio: none, own: scan.own + [name] }.competitors()
   for edit counted in neighbors {
-    for other in last_scans {
+    for other in moves {
       target = other.sent_to else continue
       if other.name == name or now - other.at >= 120s { continue }
       if target.band != scan.current.band or barred.any(bar => bar.overlaps(target)) { continue }
@@ -53,14 +68,14 @@ fn Model.answer(
   plain = Scan { ..scan, radio: none, own: [], neighbors }
   var answer = advice.advise(plain, policy.region, barred, policy.margin)
   if @log.find_last_where(logged => logged.name == name) is some(at) and @log[at].id == id {
-    _ = @log.remove(at)
+    @log[at].was_resent = true
   }
 
   var called_for_move = false
   if answer is :move(move) and move.reason is :gain {
     called_for_move = true
     var waiting: Int = policy.confirm - 1
-    for earlier in @log.filter(logged => logged.name == name).reversed() {
+    for earlier in @log.filter(logged => logged.name == name and not logged.was_resent).reversed() {
       if not earlier.called_for_move or earlier.scan.current != scan.current { break }
       waiting -= 1
     }
@@ -69,7 +84,16 @@ fn Model.answer(
   }
 
   sent_to: Channel? = if answer is :move(told) { told.target.channel } else { none }
-  @log.push(Logged { name, id, scan, at: now, called_for_move, sent_to })
+  @log.push(Logged {
+    name,
+    id,
+    scan,
+    at: now,
+    called_for_move,
+    sent_to,
+    stayed: answer is :stay(_),
+  })
+
   if @last_scans().get(64) is some(oldest) { @log.retain(logged => logged.name != oldest.name) }
   answer
 }
@@ -109,6 +133,14 @@ fn random_scan(edit rng: random.Rng) -> Scan {
   }
 }
 
+// A scan from where a radio was sent, if any was.
+fn scan_from_target(model: Model, edit rng: random.Rng) -> List<Scan> {
+  mover = rng.choice(model.unended_moves()) else return []
+  current = mover.sent_to else panic("it was told to move")
+  scan = random_scan(edit rng)
+  [Scan { radio: mover.name, current, max_width: 80, own: scan.own, neighbors: scan.neighbors }]
+}
+
 // With the three radios, these nearly fill the memory, fill it or overflow it.
 fn random_crowd(edit rng: random.Rng) -> List<Scan> {
   List.filled_by(60 + rng.below(5), i => {
@@ -128,6 +160,7 @@ test "the mesh agrees with a log of every scan" (seed: u32) {
       1..=10 => barred = radars.filter(_ => rng.below(4) == 0)
       11..=20 => now += 1m
       21..=25 => now += 1m - 1ms
+      26..=40 => scans = scan_from_target(model, edit rng)
       else => scans = [random_scan(edit rng)]
     }
 
