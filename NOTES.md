@@ -32,6 +32,7 @@
 - A move under way only shifts a listing that counts. So one of the mover's networks that's heard only in another band, that's in the scanning radio's own `own`, or that's passed over for another with its transmitter, still adds nothing.
 - Another radio's move counts even if its target is outside the scanning radio's limits.
 - A move whose target was barred counts again if the bar ends within its two minutes.
+- A scan is from a move's target only if its `current` has the target's band, number and width. It doesn't change which networks the move takes along, or make it the latest move.
 - A resent scan takes the last one's place even if its contents differ. So it can break a row, or mend one that its first copy broke.
 - A 65th radio's scan is answered before the oldest radio is displaced, so that radio's move still counts in it.
 - A `radio` of `null` is `invalid`.

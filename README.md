@@ -62,7 +62,7 @@ Networks in another band, and the radio's own, are left out before that choice. 
 ## Named radios
 A scan without `radio` is answered by itself, and leaves nothing remembered. One with it is advised as part of the mesh.
 
-**Moves under way.** When a named radio is told to move, for any reason, that move is under way for two minutes, or until the radio's next scan. In other named radios' scans in that band, a neighbor that was in the mover's `own` then counts on the target, with the signal and busy time that it was heard at, and `sources` show it there. A mover that a scan doesn't list adds nothing. A move doesn't count while any part of its target is barred, and of several with the same BSSID, the latest decides.
+**Moves under way.** When a named radio is told to move, for any reason, that move is under way for two minutes. A scan from the target that gets `stay`, with or without `waiting`, leaves it as it was, and any other valid scan from that radio ends or replaces it. In other named radios' scans in that band, a neighbor that was in the mover's `own` then counts on the target, with the signal and busy time that it was heard at, and `sources` show it there. A mover that a scan doesn't list adds nothing. A move doesn't count while any part of its target is barred, and of several with the same BSSID, the latest decides.
 
 **Confirmed moves.** A scan *calls for a move* if, with those moves counted, its answer would be `move` for `gain`. The move is only advised once `--confirm` of the radio's scans in a row, all with the same `current`, have called for one, and its target is the latest scan's. Until then the reply is `stay`, with `waiting`. Any other scan from that radio breaks the row. `no_channel`, and moves for `radar` or `not_in_table`, never wait.
 

@@ -923,7 +923,7 @@ test "copies of a scan that arrive at once count as one" {
   })
 }
 
-type Ending = two_minutes | next_scan | restart | displaced
+type Ending = two_minutes | scan_from_elsewhere | restart | displaced
 
 test "a mover's networks count on its target, until its move ends" {
   ending = each(Ending.all)
@@ -937,7 +937,7 @@ test "a mover's networks count on its target, until its move ends" {
 
     match ending {
       :two_minutes => wait(2m)
-      :next_scan => { expect told(2, scan_by(a, 58)) == "stay (80000)" }
+      :scan_from_elsewhere => { expect told(2, scan_by(a, 42)) == "stay (80000)" }
       :restart => start([])
       :displaced => let_others_scan(63)
     }

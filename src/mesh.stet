@@ -10,13 +10,20 @@ import ./scan { Neighbor, Scan, chosen_stay_chosen, same_listings_same_competito
 
 const max_radios = 64
 
-data Radio { name: Bssid, row: Row, move: MoveUnderWay? }
+data Radio { name: Bssid, row: Row }
 
-// The radios are in the order of their last scans, oldest first.
-pub shared type Mesh { radios: List<Radio> = [] }
+// The radios are in the order of their last scans, and the moves in the order that they were
+// advised. In both, the oldest is first.
+pub shared type Mesh { radios: List<Radio> = [], moves: List<MoveUnderWay> = [] }
   claim @radios.size <= 64
   claim every i, a in @radios {
     every j, b in @radios { i == j or a.name != b.name }
+  }
+  claim every move in @moves {
+    any radio in @radios { radio.name == move.mover }
+  }
+  claim every i, a in @moves {
+    every j, b in @moves { i == j or a.mover != b.mover }
   }
 
 // A scan is answered and remembered in one call, so that no other scan can come in between.
@@ -87,30 +94,51 @@ pub fn Mesh.advise(
     result == plain
   }
 
-  // The radio has a move under way exactly if it's told to move: with all that it owns, to that
-  // target, for two minutes.
-  claim @radios.last() is some(radio) and match radio.move {
-    some(under_way) => result is :move(told)
-      and under_way.target == told.target.channel
-      and under_way.ends == now + 120s
-      and every bssid: Bssid {
-        under_way.networks.has(bssid) == (scan.radio == bssid or scan.own.has(bssid))
-      }
-    none => result is not :move(_)
-  }
-
   // The others are remembered as they were, except the oldest if there's no room for it.
   spec others = (old @radios).filter(radio => radio.name != name)
   claim @radios.last()?.name == name
   claim identical(@radios[..@radios.size - 1], others[max(others.size - 63, 0)..])
+
+  // Another radio's move is left as it was, unless that radio is displaced. This radio's is only
+  // left if it's told to stay on the target.
+  spec remembered = if others.size < 64 {
+    old @moves
+  } else {
+    (old @moves).filter(move => move.mover != others[0].name)
+  }
+
+  spec kept = remembered.filter(
+    move => move.mover != name or (result is :stay(_) and scan.current == move.target)
+  )
+
+  // A move begins exactly if the radio is told to move: with all that it owns, to that target, for
+  // two minutes.
+  claim if result is :move(told) {
+    @moves.last() is some(begun)
+      and identical(@moves[..@moves.size - 1], kept)
+      and begun.mover == name
+      and begun.target == told.target.channel
+      and begun.ends == now + 120s
+      and every bssid: Bssid {
+        begun.networks.has(bssid) == (scan.radio == bssid or scan.own.has(bssid))
+      }
+  } else {
+    identical(@moves, kept)
+  }
 
   expected = @with_moves(name, scan, barred, now)
   proposed = advice.advise(expected, policy.region, barred, policy.margin)
   var row = @row_of(name)
   row.add(id, if calls_for_move(proposed) { scan.current } else { none })
   given = confirmed(proposed, policy.confirm - row.size())
-  move = if given is :move(told) { MoveUnderWay.new(scan, told.target.channel, now) } else { none }
-  @remember(Radio { name, row, move })
+  @remember(Radio { name, row })
+
+  // A mover may reach its target while others' scans that heard it elsewhere are still to come.
+  @end_move(name, unless_to: if given is :stay(_) { scan.current } else { none })
+  if given is :move(told) {
+    @moves.push(MoveUnderWay.new(name, scan, told.target.channel, now))
+  }
+
   given
 }
 
@@ -125,17 +153,16 @@ fn confirmed(take proposed: Advice, scans_needed: Int) -> Advice {
   proposed
 }
 
-// Whether this radio has a move that counts for a listing in a scan from the radio `name`.
-spec fn Radio.shifts(
-  self,
+// Whether a move counts for a listing in a scan from the radio `name`.
+spec fn shifts(
+  move: MoveUnderWay,
   listed: Neighbor,
   name: Bssid,
   scan: Scan,
   barred: [Channel],
   now: MonotonicTime,
 ) -> Bool {
-  @name != name
-    and @move is some(move)
+  move.mover != name
     and move.networks.has(listed.bssid)
     and move.target.band == scan.current.band
     and listed.channel.band == scan.current.band
@@ -148,15 +175,15 @@ spec fn Radio.shifts(
 spec fn shows_moves(
   counted: [Neighbor],
   heard: [Neighbor],
-  radios: [Radio],
+  moves: [MoveUnderWay],
   name: Bssid,
   scan: Scan,
   barred: [Channel],
   now: MonotonicTime,
 ) -> Bool {
   counted.size == heard.size and every at, listed in heard {
-    latest = radios.last_where(radio => radio.shifts(listed, name, scan, barred, now))
-    counted[at] == Neighbor { ..listed, channel: latest?.move?.target else listed.channel }
+    latest = moves.last_where(move => shifts(move, listed, name, scan, barred, now))
+    counted[at] == Neighbor { ..listed, channel: latest?.target else listed.channel }
   }
 }
 
@@ -165,15 +192,14 @@ spec fn shows_moves(
 fn Mesh.with_moves(self, name: Bssid, scan: Scan, barred: [Channel], now: MonotonicTime) -> Scan {
   claim result == Scan { ..scan, own: [], neighbors: result.neighbors }
   claim scan.competitors() returns _
-  claim shows_moves(result.neighbors, scan.competitors(), @radios, name, scan, barred, now)
+  claim shows_moves(result.neighbors, scan.competitors(), @moves, name, scan, barred, now)
 
   // A later move overrides an earlier one.
   var neighbors = scan.competitors()
-  for at, radio in @radios {
-    invariant shows_moves(neighbors, scan.competitors(), @radios[..at], name, scan, barred, now)
+  for at, move in @moves {
+    invariant shows_moves(neighbors, scan.competitors(), @moves[..at], name, scan, barred, now)
 
-    move = radio.move else continue
-    if radio.name != name and move.counts(scan.current.band, barred, now) {
+    if move.mover != name and move.counts(scan.current.band, barred, now) {
       neighbors = neighbors.map(listed => move.shift(listed))
     }
   }
@@ -194,8 +220,16 @@ fn Mesh.row_of(self, name: Bssid) -> Row {
 
 fn Mesh.remember(edit self, take radio: Radio) {
   @radios.retain(other => other.name != radio.name)
-  if @radios.size == max_radios { _ = @radios.remove(0) }
+  if @radios.size == max_radios {
+    displaced = @radios.remove(0)
+    @moves.retain(move => move.mover != displaced.name)
+  }
+
   @radios.push(radio)
+}
+
+fn Mesh.end_move(edit self, mover: Bssid, unless_to: Channel?) {
+  @moves.retain(move => move.mover != mover or unless_to == move.target)
 }
 
 // Moves neither add a competitor nor hide one, and leave it the signal and busy time that it had.

@@ -9,18 +9,24 @@ const time_to_move = 2m
 // A radio can own thousands of networks, and each scan looks at every move. So they're kept
 // in a sorted list, which takes far less memory than a Set.
 pub type MoveUnderWay {
+  pub readonly mover: Bssid,
   pub readonly networks: List<Bssid>,
   pub readonly target: Channel,
   pub readonly ends: MonotonicTime,
 }
   claim @networks.is_sorted()
 
-// The move of the radio that sent `scan`.
-pub fn MoveUnderWay.new(scan: Scan, target: Channel, now: MonotonicTime) -> MoveUnderWay {
+// The move of the radio `mover`, which sent `scan`.
+pub fn MoveUnderWay.new(
+  mover: Bssid,
+  scan: Scan,
+  target: Channel,
+  now: MonotonicTime,
+) -> MoveUnderWay {
   var networks = copy scan.own
   if scan.radio is some(name) { networks.push(name) }
   networks.sort()
-  MoveUnderWay { networks, target, ends: now + time_to_move }
+  MoveUnderWay { mover, networks, target, ends: now + time_to_move }
 }
 
 fn MoveUnderWay.takes_along(self, bssid: Bssid) -> Bool {
