@@ -1122,6 +1122,27 @@ test "a network with no transmitter is its own, which others may give in either 
   })
 }
 
+test "a blank transmitter is the same as none" {
+  blank = each(`"00:00:00:00:00:00"`, `"ff:ff:ff:ff:ff:ff"`, `"FF:FF:FF:FF:FF:FF"`)
+  neighbors = [n1, n2, n3].map(id => Neighbor { ..heard(id, 42), busy: 90 })
+    + [neighbor(n4, ghz_5(58, 80), signal: -44, busy: 10)]
+  listings = neighbors.map(listed => json.encode(listed))
+  with_server(region: two_channels, () => {
+    reply = reply_to_scan(ghz_5(42, 80), listings.map(listing => with_transmitter(listing, blank)))
+    expect in_short(reply) == "move to 58 for gain (21621 to 72727)"
+    expect sources_in(reply) == on_channel(42, [n1, n2, n3])
+    expect reply == reply_to_scan(ghz_5(42, 80), listings)
+  })
+}
+
+test "a transmitter that's nearly blank names a radio" {
+  name = each(`"00:00:00:00:00:01"`, `"fe:ff:ff:ff:ff:ff"`, `"00:00:00:ff:ff:ff"`)
+  listings = [n1, n2].map(id => with_transmitter(json.encode(light(id)), name))
+  with_server(region: two_channels, () => {
+    expect sources_in(reply_to_scan(ghz_5(42, 80), listings)) == on_channel(42, [n1])
+  })
+}
+
 test "a transmitter weighs what its strongest network does, and then its busiest" {
   two = [sent_by(t, Neighbor { ..heard(n1, 42), signal: -70 }), sent_by(t, light(n2))]
   three = two[..] + [sent_by(t, heard(n3, 42))]
