@@ -5,12 +5,15 @@ import ./channels { Channel, Span, Width }
 
 pub type Percent = Int where 0 <= it <= 100
 
+// The address of a real radio. Access points write all zeros or all ones when they don't know it.
+pub type Transmitter = Bssid where it.bytes != [0; 6] and it.bytes != [0xff; 6]
+
 pub data Neighbor {
   bssid: Bssid,
   channel: Span,
-  signal: i8,                  // in dBm
-  busy: Percent,               // of the time
-  transmitter: Bssid? = none,  // the radio that it comes from
+  signal: i8,                        // in dBm
+  busy: Percent,                     // of the time
+  transmitter: Transmitter? = none,  // the radio that it comes from
 }
 
 pub data Scan {
