@@ -15,7 +15,7 @@
 9. My named radio leaves a permitted channel only after the set number of scans in a row have each shown a gain above the margin, and resending its latest scan never hurries that.
 10. Nothing that's remembered ever keeps me on a barred channel, or sends me to one.
 11. A neighbor's radio weighs no more for announcing extra networks, so long as my scan says that they share it. It weighs what one of them does: the strongest, then the busiest, then the one with the lowest BSSID.
-12. A scan with no `transmitter` has each of its networks counted by itself.
+12. A scan with no `transmitter`, or only blank ones (all zeros or all ones), has each of its networks counted by itself.
 13. A bar survives a restart, even when other files have filled my router's small disk. If the server started with 1 MB or more free, at least 1,000 reports get `barred` after that.
 14. I'm never told to use a frequency outside the limits that my scan gives.
 

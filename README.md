@@ -49,7 +49,7 @@ A neighbor's `number` is from 0 to 65,535, its `width` is 20, 40, 80, 160 or 320
 The advice then has one more field, `ignored`: how many different BSSIDs had a listing left out, whatever their band or owner. Anything else that's wrong, even in such a listing, makes the scan `invalid`.
 
 ## Networks that share a radio
-One radio next door often announces several networks, each reporting the same busy time. So a neighbor may have a `transmitter`: a BSSID, in either case, that names the radio it comes from, and that needn't be in the scan. Without the field, a network's transmitter is its own `bssid`. Any other value, `null` included, makes the scan `invalid`.
+One radio next door often announces several networks, each reporting the same busy time. So a neighbor may have a `transmitter`: a BSSID, in either case, that names the radio it comes from, and that needn't be in the scan. Without the field, a network's transmitter is its own `bssid`, and so it is with `00:00:00:00:00:00` or `ff:ff:ff:ff:ff:ff`, which mean that it's unknown. Any other value, `null` included, makes the scan `invalid`.
 
 ```json
 {"bssid":"02:1a:2b:3c:4d:5f","transmitter":"02:1a:2b:3c:4d:5e","channel":{"band":"5","number":36,"width":20},"signal":-70,"busy":40}

@@ -4,7 +4,7 @@ import format
 import json { Json }
 import ./bssid { Bssid }
 import ./channels { Band, Channel, Span, Width }
-import ./scan { Neighbor, Percent, Scan }
+import ./scan { Neighbor, Percent, Scan, Transmitter }
 
 // An integer of any size. It's only compared with ranges, so one that doesn't fit in an Int is read
 // as the nearest that does.
@@ -47,6 +47,10 @@ spec fn Listing.is_in_range(self) -> Bool {
     and 0 <= @busy.value <= 100
 }
 
+spec fn Listing.has_blank_transmitter(self) -> Bool {
+  @transmitter?.bytes is some([0, 0, 0, 0, 0, 0] | [0xff, 0xff, 0xff, 0xff, 0xff, 0xff])
+}
+
 spec fn Listing.is_read_as(self, neighbor: Neighbor) -> Bool {
   @bssid == neighbor.bssid
     and @channel.band == neighbor.channel.band
@@ -54,7 +58,7 @@ spec fn Listing.is_read_as(self, neighbor: Neighbor) -> Bool {
     and @channel.width.value == neighbor.channel.width
     and @signal.value == neighbor.signal
     and @busy.value == neighbor.busy
-    and @transmitter == neighbor.transmitter
+    and neighbor.transmitter == if @has_blank_transmitter() { none } else { @transmitter }
 }
 
 fn Listing.neighbor(self) -> Neighbor? {
@@ -68,7 +72,7 @@ fn Listing.neighbor(self) -> Neighbor? {
     channel: Span { band: @channel.band, number, width },
     signal: try i8.of(@signal.value),
     busy: try Percent.of(@busy.value),
-    transmitter: @transmitter,
+    transmitter: if @transmitter is some(given) { Transmitter.of(given) } else { none },
   }
 }
 
