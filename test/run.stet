@@ -87,6 +87,18 @@ fn main() {
     panic("one transmitter didn't count once")
   }
 
+  // Every listing is left out, and then one is for a number that fills the datagram.
+  all_odd = scan_of_size(largest_datagram).replace(`"width":20`, `"width":10`)
+  if ask(port, all_odd).at("ignored").int() != all_odd.count(`"bssid"`) {
+    panic("the odd listings weren't all ignored")
+  }
+
+  one_listing = scan_of_size(250).trim_end()
+  longest = "9".repeat(largest_datagram - one_listing.size)
+  if ask(port, one_listing.replace(`"busy":30`, `"busy":30` + longest)).at("ignored").int() != 1 {
+    panic("the longest number wasn't ignored")
+  }
+
   if ask(port, radar).at("type").text() != "barred" { panic("the report wasn't acknowledged") }
   expect_move_from_radar(ask(port, scan_of_size(largest_datagram)))
   _ = exec.stop(first, :kill, 10s)
