@@ -1,7 +1,7 @@
 # Notes
 
 ## Open questions
-- **What if a network's listings disagree about its transmitter?** It has to count once (rule 4), so it takes the transmitter of its one listing that counts, and the others are ignored. If only a weaker listing says that it shares a radio, it counts apart from that radio's other networks. Joining every transmitter that any listing gives would close that, but one stale listing could then hide a real neighbor.
+None.
 
 ## What must always hold
 1. I'm never told to use a channel that overlaps a barred one anywhere across its width, not even by being told to stay.
@@ -42,6 +42,6 @@
 - Radar can be reported on any channel, even one that isn't in the table. Each report starts the bar's time again.
 - A bar stays saved for up to a minute after it ends, or longer if the disk is failing.
 - The reserve on disk is topped up at startup, after each save and every minute. Until it's whole, it takes all the space that's free.
-- All replies wait while a bar is being synced to disk.
-- A datagram gets no reply unless it's JSON with an integer `id` and a `type` of `scan` or `radar`, and no field that's given twice. The largest holds about 650 neighbors, or 480 if each has a `transmitter`.
+- A report waits for the disk, and scans do too once 64 reports are waiting.
+- A datagram gets no reply unless it's JSON with a signed 64-bit `id` and a `type` of `scan` or `radar`, and no field that's given twice. The largest holds about 650 neighbors, or 480 if each has a `transmitter`.
 - The table is read once, at startup, and has to list at least one channel.

@@ -41,7 +41,7 @@ A radio that covers only part of its band gives `min_mhz`, `max_mhz` or both: in
 | `no_channel` | `reason`, `current` | Nothing in this band is permitted. Stop sending, and scan again later. |
 | `barred` | `channel`, `minutes` | The bar is in force, and on disk. |
 | `not_saved` | | The bar is in force, but a restart could lose it. Report it again. |
-| `invalid` | `message` | A field is missing, unknown or out of range. |
+| `invalid` | `message` | A field is missing, unknown or out of range. A neighbor's numbers may be out of range, as below. |
 
 ## Odd listings
 A neighbor's `number` is from 0 to 65,535, its `width` is 20, 40, 80, 160 or 320, its `signal` is from -128 to 127, and its `busy` is from 0 to 100. A listing with any other integer in one of those is left out, as if it hadn't been sent, and that network's other listings still count.
@@ -85,11 +85,18 @@ A score is the radio's share of the channel in kHz: the width × 1000 / (1000 + 
 - A router can't tell how long it was off, so a restart starts each saved bar again, for the time that the table gives then. Lowering `bar_minutes` shortens it, and a router that restarts more often than `bar_minutes` never ends it.
 - At 20 MHz, any number in the band's range is taken for a channel. Check the table for typos, and report radar with its true width.
 - A radar report with an unknown or repeated field bars nothing. Only `barred` or `not_saved` means that the bar is in force.
+- An `id` has to fit in a signed 64-bit integer. With a larger one there's no reply, and a report bars nothing.
+- Each radio needs a name of its own. Two that share one, as in a box's two bands, break each other's rows and never move for gain.
+- A transmitter's strongest network stands for it, even if a weaker one is busier or on another channel. So don't give two radios in one box the same `transmitter`.
+- Networks of one radio count apart if their strongest listings give different transmitters, or give each other in a chain.
+- A mover's network that's missing from its `own` counts against it, and can hide its move from the others.
+- The server exits with code 1 at startup if the disk is read-only or its syncs fail, or if the `--data` folder is new and the disk is full.
+- If the `--data` folder is missing, as when the flash isn't mounted yet, the server starts with no bars. After the first start, set `DATA_THERE=1` in its environment, and it refuses to start instead.
 
 ### If the disk is full
 The server sets 512 KB aside in the `--data` folder, so give it 1 MB free when it first starts. When other files have filled the disk, it frees 64 KB of that to save a bar, rewrites its data and takes back what's left. So reports don't use the reserve up, and their number has no limit, even after a restart on the full disk.
 
-Reports get `not_saved` until there's room if there was never any for the reserve, if other programs keep taking the space in the moment that it's free, or if the file system takes no writes even then.
+The space is free for up to about a tenth of a second, and whatever another program takes in that time is lost to the reserve. Reports get `not_saved` if it takes all 64 KB, if the reserve is gone or there was never room for it, or if the file system takes no writes even then. Such a bar is saved within a minute of there being room.
 
 ### If the saved data is damaged
 The server exits with code 4 at startup, and gives no advice. Move the `--data` folder aside, and start it again. The folder holds no data but the bars, which are then lost. So first leave the server off for `bar_minutes`, or else report each recent radar again before any access point scans.
@@ -100,8 +107,8 @@ Not all damage is noticed. If the end of the data is lost after a crash or a pow
 The proofs assume that Stet's libraries work, including the store that keeps bars on disk. They're about the answers that are given. Except where it's said below, they don't rule out a panic in place of an answer.
 
 ### Proved of the advice
-A channel is *permitted* if it's in the table, in the radio's band, no wider than `max_width`, and clear of every bar. A network *competes* if it's heard in the radio's band and isn't the radio's own. For every scan without `radio`, and every table, margin and list of bars:
-- No MHz of a recommended channel is barred, whether the advice is to stay or to move. The claims have their own statement of each channel's frequencies, apart from the code's.
+A channel is *permitted* if it's in the table, in the radio's band, no wider than `max_width`, within any `min_mhz` and `max_mhz`, and clear of every bar. A network *competes* if it's heard in the radio's band and isn't the radio's own. For every scan without `radio`, and every table, margin and list of bars:
+- No MHz of a recommended channel is barred or outside the scan's limits, whether the advice is to stay or to move. The claims have their own statement of each channel's frequencies, apart from the code's.
 - A recommended channel is permitted, and there's `no_channel` only if none is.
 - A move from a permitted channel is advised exactly when the gain exceeds the margin, and any move is to the best-scoring permitted channel.
 - The `reason` is `radar` if the current channel overlaps a bar, or else `not_in_table` if it isn't listed, or else `gain`.
@@ -113,17 +120,18 @@ A channel is *permitted* if it's in the table, in the radio's band, no wider tha
 
 ### Proved of named radios
 For every named scan, whatever is remembered:
-- No MHz of a recommended channel is barred. It's a permitted one, and there's `no_channel` only if none is.
+- No MHz of a recommended channel is barred or outside the scan's limits. It's a permitted one, and there's `no_channel` only if none is.
 - The answer is the advice above, with the other radios' moves counted. The one difference is that a move for `gain` is held back until it's confirmed: the reply is `stay`, and `waiting` is the number of scans still needed. No other advice has `waiting`.
 - A permitted channel is left only once the radio's last `--confirm` scans, all from that channel, have each shown a gain above the margin. A scan with the last one's `id` replaces it in that count.
-- A `move` answer puts a move under way: to that target, for two minutes, for the scan's `own` and `radio`. Any other answer leaves the radio with none.
+- A `move` answer puts a move under way: to that target, for two minutes, for the scan's `own` and `radio`. A `stay` on that target leaves the move as it was, and any other answer ends it.
 - A network counts where it was heard, unless another radio that owns it has a move under way to an unbarred channel in this band. Then it counts on the target of the latest such move.
 - Moves don't change which networks count, or their signal or busy time. Repeated listings still change nothing.
-- Other radios are remembered as they were, except that a 65th displaces the one whose last scan is oldest.
+- Other radios and their moves are remembered as they were, except that a 65th displaces the one whose last scan is oldest.
 - Working out the answer can't panic, short of a row of 2^56 scans.
 
 ### Proved of the server
 - Each request that's handled gets one reply, which is sent to its sender, and is written from its own id and answer. Nothing else is sent.
+- Once a scan has been read, a listing is left out exactly if one of its numbers is out of range, and the reply has `ignored` exactly if one was. The others count as they were sent, except that a blank `transmitter` is none.
 - A scan's answer is that advice, by the table and options that were read at startup, and by all the bars in force as it's answered.
 - All requests share one memory of the radios. A valid named scan is answered from it and recorded in it in one step, once, by the steady clock. No other request changes it.
 - A report bars its own channel and no other, for the table's whole time, before the wait for the disk. A later report never shortens a bar.
@@ -132,12 +140,12 @@ For every named scan, whatever is remembered:
 - The cleanup that takes ended bars off the disk picks only those that had ended when it looked, and keeps any that's been saved again since. If it finishes without an error, it has also run the saving step for each bar in force that it found missing.
 
 ### Only tested
-- **Reading requests and writing replies.** The proofs don't cover receiving a datagram, or what its JSON means. So these are tested: which datagrams count as requests, which requests are `invalid`, that a BSSID is the same in either case, and the text of each reply. So are reading the options and the table, and the defaults for `--margin` and `--confirm`.
+- **Reading requests and writing replies.** The proofs don't cover receiving a datagram, or what its JSON means. So these are tested: which datagrams count as requests, which requests are `invalid`, that a BSSID is the same in either case, that integers of any size are read, the count in `ignored`, and the text of each reply. So are reading the options and the table, and the defaults for `--margin` and `--confirm`.
 - **The standard.** Which wide channels exist, and that the frequencies in the claims are those of IEEE 802.11, are tested against values that were written out by hand. At 20 MHz, any number in the band's range is accepted.
 - **The table's order.** A tie is proved to go to the first of the table's channels as they were loaded. That loading keeps the file's order is tested.
 - **Bars over time.** The proofs cover one step at a time. That the steps together keep a bar through restarts, power cuts, a failing disk, a change of date, and a report that races its removal, is tested on the running server in simulation. So is that an ended bar leaves the disk, and that the cleanup removes no more than it picked.
 - **A full disk.** In simulation, 1,000 reports are saved after other files have filled a disk that had 1 MB free. So is a bar on every channel, with power cuts among them, while other files take what's free after each. No real disk has been filled.
 - **Named radios over time.** The steps above are proved one by one. Long runs of them are compared with a log of every scan. Scans that arrive together, a change of date, and that a restart forgets every radio, are tested on the running server in simulation.
-- **Size.** A script gives the built server the largest scans, with and without `transmitter`, a memory full of the largest moves, a crowd and a kill.
+- **Size.** A script gives the built server the largest scans, with and without `transmitter` and odd listings, a memory full of the largest moves, a crowd and a kill.
 
 Ranges in requests and in the table are checked at run time, as they're read. Nothing checks that the scores predict how real radios behave.
