@@ -52,7 +52,7 @@ fn State.remove_unless_renewed(edit self, ended: SavedBar) {
 
 // Runs a change, and if the disk is full, runs it again in space from the reserve.
 fn with_room(change: fn() fails error.Error) {
-  change() catch error.Error { cause: :full, .. } {
+  change() catch error.Error { cause: :full, effect: :not_applied, .. } {
     reserve.lend(() => {
       change()
 
