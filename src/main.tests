@@ -1,6 +1,7 @@
 // These tests run the real main on a simulated network and clock.
 import json
 import random
+import sim
 import tasks
 import server/scenarios {
   checkpoint, kill, move_clock, power_loss, set_disk_fault, send_sigterm, start, wait, write_file,
@@ -412,6 +413,9 @@ test "every channel's bar is saved, though other files take what's free after ea
 test "access points that report at once on a small, full disk all have their bars saved" {
   with_free_space(1_000_000, () => {
     set_free_space(0)
+
+    // The reports take turns, so one task that's resumed seconds late would time out the others.
+    sim.set_max_delay(50ms)
     replies = simulate(
       only: [],
       () => tasks.map_index(4, i => report_radar(ghz_5(u16(52 + 4 * i)), "room-{i}")),
