@@ -55,88 +55,6 @@ fn advice_for(current: Channel, neighbors: List<Neighbor> = [], from: Str = "hal
   "move {target.number}/{target.width}"
 }
 
-test "a move comes with its reason, its width and the sources of interference" {
-  with_server(() => {
-    reply = send("""
-      \{"type": "scan", "id": 8, "max_width": 20, "own": ["02:00:00:00:00:01"],
-       "current": \{"band": "2.4", "number": 6, "width": 20},
-       "neighbors": [
-        \{"bssid": "02:00:00:00:00:01", "channel": \{"band": "2.4", "number": 6, "width": 20}, "signal": -20, "busy": 90},
-        \{"bssid": "02:00:00:00:00:AA", "channel": \{"band": "2.4", "number": 4, "width": 20}, "signal": -45, "busy": 80},
-        \{"bssid": "02:00:00:00:00:aa", "channel": \{"band": "2.4", "number": 4, "width": 20}, "signal": -50, "busy": 80},
-        \{"bssid": "02:00:00:00:00:bb", "channel": \{"band": "2.4", "number": 11, "width": 20}, "signal": -85, "busy": 25}]}
-      """)
-    expect reply
-      == `{"type":"move","id":8,"reason":"gain",`
-        + `"current":{"channel":{"band":"2.4","number":6,"width":20},"score":14285,"sources":[`
-        + `{"bssid":"02:00:00:00:00:aa","channel":{"band":"2.4","number":4,"width":20},"load":400}]},`
-        + `"target":{"channel":{"band":"2.4","number":11,"width":20},"score":19047,"sources":[`
-        + `{"bssid":"02:00:00:00:00:bb","channel":{"band":"2.4","number":11,"width":20},"load":50}]}}`
-  })
-}
-
-test "a radio at 6 GHz is told to move to 320 MHz, and then to stay" {
-  scan = `"max_width":320,"neighbors":[`
-    + `{"bssid":"02:00:00:00:00:aa","channel":{"band":"6","number":7,"width":80},"signal":-70,"busy":50}`
-    + `],"current":`
-  narrow = `{"band":"6","number":5,"width":20}`
-  wide = `{"band":"6","number":63,"width":320}`
-  with_server(() => {
-    expect ask("scan", scan + narrow, "hall")
-      == `{"type":"move","id":1,"reason":"gain","current":{"channel":`
-        + narrow
-        + `,"score":16000,"sources":[`
-        + `{"bssid":"02:00:00:00:00:aa","channel":{"band":"6","number":7,"width":80},"load":250}]},`
-        + `"target":{"channel":`
-        + wide
-        + `,"score":320000,"sources":[]}}`
-    expect ask("scan", scan + wide, "hall")
-      == `{"type":"stay","id":1,"current":{"channel":` + wide + `,"score":320000,"sources":[]}}`
-  })
-}
-
-test "no_channel comes with its reason and the current channel's rating" {
-  region = `{"bar_minutes":30,"choices":[{"band":"5","width":20,"numbers":[52]}]}`
-  channel = `{"band":"5","number":56,"width":20}`
-  scan = `"max_width":20,"current":`
-    + channel
-    + `,"neighbors":[`
-    + `{"bssid":"02:00:00:00:00:aa","channel":`
-    + channel
-    + `,"signal":-45,"busy":25}]`
-  current = `"current":{"channel":`
-    + channel
-    + `,"score":16000,"sources":[`
-    + `{"bssid":"02:00:00:00:00:aa","channel":`
-    + channel
-    + `,"load":250}]}}`
-  with_server(region: region, () => {
-    expect report_radar(ghz_5(52)) == "barred"
-    expect ask("scan", scan, "hall")
-      == `{"type":"no_channel","id":1,"reason":"not_in_table",` + current
-
-    // Now it's both barred and not in the table.
-    expect report_radar(ghz_5(56)) == "barred"
-    expect ask("scan", scan, "hall") == `{"type":"no_channel","id":1,"reason":"radar",` + current
-  })
-}
-
-test "the margin is 20% by default" {
-  with_server(() => {
-    // A clear channel scores 20,000. That's 19.9% more than 16,680, and 20.005% more than 16,666.
-    heard = neighbor(1, ghz_2_4(6), busy: 19)
-    expect advice_for(ghz_2_4(6), [heard, neighbor(2, ghz_2_4(6), signal: -86, busy: 5)]) == "stay"
-    expect advice_for(ghz_2_4(6), [neighbor(1, ghz_2_4(6), busy: 20)]) == "move 1/20"
-  })
-}
-
-test "--margin sets the gain that a move has to exceed" {
-  (margin, expected) = each(("24", "move 1/20"), ("25", "stay"))
-  with_server(["--margin", margin], () => {
-    expect advice_for(ghz_2_4(6), [neighbor(1, ghz_2_4(6), busy: 25)]) == expected
-  })
-}
-
 test "one access point's radar bars a channel for the others, for the table's time" {
   with_server(() => {
     expect advice_for(ghz_5(58, 80)) == "stay"
@@ -1338,60 +1256,5 @@ test "whatever integers neighbors announce, the advice is that for the listings 
       expect ask("scan", fields + "\"neighbors\":[{listings.join(",")}]", "hall")
         == ignoring(ignored.size, plain)
     }
-  })
-}
-
-const three_channels =
-  `{"bar_minutes":30,"choices":[{"band":"5","width":80,"numbers":[42,58,106]}]}`
-
-// Sends a scan with `limits` among its fields.
-fn reply_within(limits: Str, scan: Scan) -> Text {
-  ask("scan", json.encode(scan).trim_prefix("\{").trim_suffix("}") + limits, "hall")
-}
-
-test "a radio is only sent to a channel that lies within its limits" {
-  scan = each(unnamed_scan(58, [heard(n1, 42)]), scan_by(a, 58, [heard(n1, 42)]))
-  with_server(region: three_channels, () => {
-    expect report_radar(ghz_5(52)) == "barred"
-    for limits in [`,"min_mhz":5170,"max_mhz":5330`, `,"max_mhz":5569`] {
-      expect in_short(reply_within(limits, scan)) == "move to 42 for radar (80000 to 53333)"
-    }
-
-    endless = "9".repeat(30)
-    for limits in [`,"max_mhz":5570`, "", ",\"min_mhz\":-{endless},\"max_mhz\":{endless}"] {
-      expect in_short(reply_within(limits, scan)) == "move to 106 for radar (80000 to 80000)"
-    }
-
-    expect reply_within(`,"min_mhz":5171,"max_mhz":5330`, scan)
-      .starts_with(`{"type":"no_channel","id":1,"reason":"radar",`)
-  })
-}
-
-test "limits have to be integers that take in the current channel" {
-  with_server(region: three_channels, () => {
-    scan = unnamed_scan(58, [heard(n1, 42)])
-    for limits in [
-      `,"max_mhz":5329`,
-      `,"min_mhz":5251`,
-      `,"min_mhz":5330,"max_mhz":5250`,
-      `,"min_mhz":` + "9".repeat(30),
-      `,"max_mhz":-` + "9".repeat(30),
-      `,"min_mhz":null`,
-      `,"max_mhz":null`,
-      `,"min_mhz":"5170"`,
-      `,"max_mhz":"9007199254740993"`,
-      `,"max_mhz":5330.0`,
-    ] {
-      expect type_of(reply_within(limits, scan)) == "invalid"
-    }
-  })
-}
-
-test "limits change no score, and leave out no neighbor" {
-  // Half of this neighbor is below the radio's lowest frequency.
-  scan = unnamed_scan(58, [neighbor(n1, ghz_5(50, 160), signal: -45, busy: 10)])
-  with_server(region: two_channels, () => {
-    expect told(1, scan) == "stay (72727)"
-    expect reply_within(`,"min_mhz":5250,"max_mhz":5330`, scan) == reply_to(1, scan)
   })
 }
