@@ -55,120 +55,6 @@ fn advice_for(current: Channel, neighbors: List<Neighbor> = [], from: Str = "hal
   "move {target.number}/{target.width}"
 }
 
-test "one access point's radar bars a channel for the others, for the table's time" {
-  with_server(() => {
-    expect advice_for(ghz_5(58, 80)) == "stay"
-    expect report_radar(ghz_5(64)) == "barred"
-    expect advice_for(ghz_5(58, 80)) == "move 42/80"
-    expect advice_for(ghz_5(42, 80), [neighbor(1, ghz_5(36))]) == "move 106/80"
-
-    wait(29m + 50s)
-    expect advice_for(ghz_5(58, 80)) == "move 42/80"
-    wait(10s)
-    expect advice_for(ghz_5(58, 80)) == "stay"
-  })
-}
-
-test "the table sets how long a bar lasts, after a report and after a restart" {
-  minutes = each(1, 45)
-  restarts = each(false, true)
-  with_server(region: table_barring_for(minutes), () => {
-    reply = ask("radar", `"channel":` + json.encode(ghz_5(64)), "attic")
-    expect json.parse(reply).at("minutes").int() == minutes
-    if restarts {
-      wait(30s)
-      kill()
-      start([])
-    }
-
-    wait(1m * minutes - 2s)
-    expect advice_for(ghz_5(58, 80)) == "move 42/80"
-    wait(2s)
-    expect advice_for(ghz_5(58, 80)) == "stay"
-  })
-}
-
-test "the longest time that a table can give doesn't wrap around" {
-  with_server(region: table_barring_for(4_294_967_295), () => {
-    expect report_radar(ghz_5(64)) == "barred"
-    wait(1000 * 24h)
-    expect advice_for(ghz_5(58, 80)) == "move 42/80"
-  })
-}
-
-test "a second report starts the bar's time again" {
-  with_server(region: table_barring_for(3), () => {
-    expect report_radar(ghz_5(64)) == "barred"
-    wait(2m)
-    expect report_radar(ghz_5(64)) == "barred"
-    wait(2m + 58s)
-    expect advice_for(ghz_5(58, 80)) == "move 42/80"
-    wait(2s)
-    expect advice_for(ghz_5(58, 80)) == "stay"
-  })
-}
-
-test "setting the date doesn't end a bar" {
-  with_server(() => {
-    expect report_radar(ghz_5(64)) == "barred"
-    move_clock(24h)
-    expect advice_for(ghz_5(58, 80)) == "move 42/80"
-  })
-}
-
-test "a restart begins a bar again, whatever the date is then" {
-  with_server(() => {
-    expect report_radar(ghz_5(64)) == "barred"
-    wait(20m)
-    power_loss()
-    move_clock(24h)
-    start([])
-    wait(29m + 50s)
-    expect advice_for(ghz_5(58, 80)) == "move 42/80"
-    wait(10s)
-    expect advice_for(ghz_5(58, 80)) == "stay"
-  })
-}
-
-test "a restart doesn't bring back a bar that has ended" {
-  with_server(() => {
-    expect report_radar(ghz_5(64)) == "barred"
-    wait(32m)
-    kill()
-    start([])
-    expect advice_for(ghz_5(58, 80)) == "stay"
-  })
-}
-
-// Reports bars of a minute, and returns while the first is being removed from disk, in the server's
-// pass at two minutes. The others have been found to have ended, and are still to be removed.
-fn start_removing(channels: [Channel]) {
-  started = checkpoint()
-  for channel in channels { expect report_radar(channel) == "barred" }
-  wait(1m + 30s)
-  set_disk_fault(:slow(300ms))
-  wait(2m + 100ms - 1ms * (checkpoint().at - started.at))
-  expect stored_rows("bars").size == channels.size - 1
-}
-
-test "a bar that's renewed while it's being removed from disk survives a restart" {
-  channels = [ghz_5(58, 80), ghz_5(106, 80), ghz_5(122, 80)]
-  renewed = each(0..3)
-  with_server(region: table_barring_for(1), () => {
-    start_removing(channels)
-    simulate(only: [], () => { expect report_radar(channels[renewed]) == "barred" })
-
-    // The removals end, and the power fails before the next pass could save the bar again.
-    wait(5s)
-    set_disk_fault(:ok)
-    power_loss()
-    start([])
-    for at, channel in channels {
-      expect advice_for(channel) == if at == renewed { "move 42/80" } else { "stay" }
-    }
-  })
-}
-
 // At 0, other files have filled the disk. Unlike with the fault `:full`, a write that needs no new
 // space still works.
 fn set_free_space(bytes: Int) {
@@ -379,85 +265,6 @@ test "whatever fails, an acknowledged bar is kept" {
   })
 }
 
-test "access points that report at once each see their own bar, and none is lost" {
-  with_server(() => {
-    channels = [ghz_5(50, 160), ghz_5(114, 160), ghz_5(138, 80)]
-    replies = simulate(only: [], () => tasks.map_index(3, i => {
-      from = "room-{i}"
-      (report_radar(channels[i], from), advice_for(ghz_5(u16([52, 100, 140][i])), from: from))
-    }))
-
-    expect replies.all(
-      ((report, advice)) => report == "barred"
-        and (advice.starts_with("move") or advice == "no_channel")
-    )
-    expect advice_for(ghz_5(36)) == "no_channel"
-  })
-}
-
-// Where radar is heard, and which channels of 20 MHz that takes in.
-table Radar | number: u16 | width: Width | takes_in: List<u16> {
-  low       | 52          | 20           | [52]
-  high      | 60          | 20           | [60]
-  between   | 58          | 20           | [56, 60]
-  wide      | 54          | 40           | [52, 56]
-  beside    | 48          | 20           | []
-}
-
-type Action =
-  | report(Radar)
-  | pause
-  | crash
-  | power_cut
-  | shutdown
-  | set_date(forward: Bool)
-  | fill_disk
-
-type Actions = List<Action> where it.size <= 12
-
-// A bar of three minutes is in force after one pause, and is gone from the disk after two.
-const pause = 130s
-
-// What's free at the first start. The store only keeps a reserve of its own from about 21 MB.
-const disk_sizes = [plenty_of_space, 22_000_000, 16_000_000, 1_000_000]
-
-test "the server agrees with a plain list of bars" (actions: Actions, disk: u8) {
-  choices: List<u16> = [52, 56, 60]
-  region = `{"bar_minutes":3,"choices":[{"band":"5","width":20,"numbers":[52,56,60]}]}`
-  with_free_space(disk_sizes[disk % disk_sizes.size], region, () => {
-    var pauses_left = Map<Radar, Int>()
-    for action in actions {
-      match action {
-        :report(radar) => {
-          expect report_radar(ghz_5(radar.number, radar.width)) == "barred"
-          pauses_left[radar] = 2
-        }
-        :pause => {
-          wait(pause)
-          for _, edit left in pauses_left { left -= 1 }
-          pauses_left.retain((_, left) => left > 0)
-        }
-        :crash | :power_cut | :shutdown => {
-          if action is :crash { kill() }
-          if action is :power_cut { power_loss() }
-          start([])
-          for _, edit left in pauses_left { left = 2 }
-        }
-        :set_date(forward) => move_clock(if forward { 24h } else { -24h })
-        :fill_disk => set_free_space(0)
-      }
-
-      free = choices.filter(number => not pauses_left.any((radar, _) => radar.takes_in.has(number)))
-      for number in choices {
-        expect advice_for(ghz_5(number)) == match free.first() {
-          none => "no_channel"
-          some(first) => if free.has(number) { "stay" } else { "move {first}/20" }
-        }
-      }
-    }
-  })
-}
-
 // A busy neighbor nearby, whose channel needn't be one that the standard has.
 fn listing_on(band: Band, number: Int, width: Width, id: u8 = 1) -> Text {
   channel = "\{\"band\":\"{band.label}\",\"number\":{number},\"width\":{width}\}"
@@ -563,17 +370,6 @@ test "a neighbor may name its transmitter by a BSSID in either case, and by noth
     for name in [`"kitchen"`, `""`, "7", "null"] {
       expect type_of(reply_to_scan(ghz_5(42, 80), [with_transmitter(listing, name)])) == "invalid"
     }
-  })
-}
-
-test "a radar report is acknowledged, or is told that it isn't saved" {
-  with_server(() => {
-    expect send(`{"type":"radar","id":7,"channel":{"band":"5","number":58,"width":80}}`)
-      == `{"type":"barred","id":7,"channel":{"band":"5","number":58,"width":80},"minutes":30}`
-
-    set_disk_fault(:full)
-    expect send(`{"type":"radar","id":-8,"channel":{"band":"5","number":52,"width":20}}`)
-      == `{"type":"not_saved","id":-8}`
   })
 }
 

@@ -179,6 +179,9 @@ pub fn Reply.summary(self) -> Text {
   summary
 }
 
+// The summary for a radio that hears nobody on a barred channel of 80 MHz, while 42 is free.
+pub const off_radar = "move to 42/80 for radar (80000 to 80000)"
+
 // Each source of the current channel's interference, as its address and channel.
 pub fn Reply.sources(self) -> List<(Text, Channel)> {
   json.parse(@text).at("current").at("sources").list(f: source => {
