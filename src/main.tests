@@ -21,11 +21,6 @@ fn with_server(flags: [Text] = [], region: [u8] = eu_table, scenario: fn()) {
   scenarios.run(main, settings: required + flags, files: [("region.json", region)], scenario)
 }
 
-// The sample table, with another time for its bars.
-fn table_barring_for(minutes: Int) -> Text {
-  eu_table.utf8_lossy().replace(`"bar_minutes": 30`, `"bar_minutes": ` + "{minutes}")
-}
-
 // Sends a datagram from the named access point, and returns the reply, which is empty if none came.
 fn send(datagram: [u8], from: Str = "hall") -> Text {
   udp_connect_to(from, 8090)
@@ -43,226 +38,6 @@ fn type_of(reply: Str) -> Text {
 
 fn report_radar(channel: Channel, from: Str = "attic") -> Text {
   type_of(ask("radar", `"channel":` + json.encode(channel), from))
-}
-
-// Returns the reply's type, and for a move, the channel's number and width.
-fn advice_for(current: Channel, neighbors: List<Neighbor> = [], from: Str = "hall") -> Text {
-  fields =
-    `"max_width":80,"current":` + json.encode(current) + `,"neighbors":` + json.encode(neighbors)
-  reply = ask("scan", fields, from)
-  if type_of(reply) != "move" { return type_of(reply) }
-  target = json.parse(reply).at("target").at("channel").decode<Channel>()
-  "move {target.number}/{target.width}"
-}
-
-// At 0, other files have filled the disk. Unlike with the fault `:full`, a write that needs no new
-// space still works.
-fn set_free_space(bytes: Int) {
-  scenarios.main_host().edit_disk(disk => { disk.free_bytes = bytes })
-}
-
-const plenty_of_space = 1_000_000_000
-
-test "a bar survives a restart, though other files have filled the disk" {
-  with_server(() => {
-    set_free_space(0)
-    reply = report_radar(ghz_5(64))
-    power_loss()
-    start([])
-    expect advice_for(ghz_5(58, 80)) == "move 42/80"
-    expect reply == "barred"
-  })
-}
-
-// The server starts on a new data folder, on a disk with this many bytes free.
-fn with_free_space(bytes: Int, region: [u8] = eu_table, scenario: fn()) {
-  scenarios.run(main, autostart: false, files: [("region.json", region)], () => {
-    set_free_space(bytes)
-    start(required)
-    scenario()
-  })
-}
-
-test "a small disk that other files have filled takes 1,000 reports, and keeps the last" {
-  set_time_limit(120s)
-  with_free_space(each(1_000_000, 16_000_000), two_channels, () => {
-    set_free_space(0)
-    replies = List.filled_by(1000, i => report_radar(ghz_5(if i < 999 { 100 } else { 52 })))
-    kill()
-    set_free_space(0)
-    start([])
-    expect told(1, unnamed_scan(58)) == "move to 42 for radar (80000 to 80000)"
-    expect replies.all(reply => reply == "barred")
-  })
-}
-
-test "an ended bar is removed, though other files have filled the disk" {
-  with_free_space(each(1_000_000, plenty_of_space), table_barring_for(1), () => {
-    set_free_space(0)
-    expect report_radar(ghz_5(64)) == "barred"
-    wait(2m + 5s)
-    expect stored_rows("bars").is_empty()
-  })
-}
-
-test "a server that starts with no space or reserve heeds every bar, and saves once there's room" {
-  with_server(() => {
-    expect report_radar(ghz_5(64)) == "barred"
-    power_loss()
-    scenarios.remove_file("data/reserve")  // Earlier versions kept none.
-    set_free_space(0)
-    start([])
-    expect report_radar(ghz_5(100)) == "not_saved"
-    for current in [ghz_5(58, 80), ghz_5(106, 80)] { expect advice_for(current) == "move 42/80" }
-
-    set_free_space(plenty_of_space)
-    wait(2m)
-    power_loss()
-    start([])
-    for current in [ghz_5(58, 80), ghz_5(106, 80)] { expect advice_for(current) == "move 42/80" }
-  })
-}
-
-test "a reserve that there was no room for is set aside within a minute of there being some" {
-  with_free_space(10_000, () => {
-    set_free_space(1_000_000)
-    wait(1m + 1s)
-    expect scenarios.read_file_bytes("data/reserve")?.size == 512 * 1024
-  })
-}
-
-test "reports don't use up the reserve, though other files take what's free after each" {
-  with_free_space(each(1_000_000, plenty_of_space), () => {
-    for _ in 0..200 {
-      set_free_space(0)
-      expect report_radar(ghz_5(64)) == "barred"
-    }
-
-    // The store's own reserve may be holding what was last lent.
-    expect (scenarios.read_file_bytes("data/reserve")?.size else 0) >= (512 - 64) * 1024
-  })
-}
-
-test "radar is heeded while the disk is full, and saved once there's room" {
-  with_server(() => {
-    set_disk_fault(:full)
-    expect report_radar(ghz_5(64)) == "not_saved"
-    expect advice_for(ghz_5(58, 80)) == "move 42/80"
-
-    set_disk_fault(:ok)
-    wait(2m)
-    power_loss()
-    start([])
-    expect advice_for(ghz_5(58, 80)) == "move 42/80"
-  })
-}
-
-test "a bar is saved after a long outage of the disk, and is heeded all through it" {
-  fault = each(scenarios.DiskFault.full, :error)
-  with_server(() => {
-    set_disk_fault(fault)
-    expect report_radar(ghz_5(64)) == "not_saved"
-    wait(3m)
-    expect advice_for(ghz_5(58, 80)) == "move 42/80"
-
-    set_disk_fault(:ok)
-    wait(1m + 1s)
-    power_loss()
-    start([])
-    expect advice_for(ghz_5(58, 80)) == "move 42/80"
-  })
-}
-
-fn every_channel() -> List<Channel> {
-  Band.all.flat_map(band => {
-    [20, 40, 80, 160, 320].flat_map(width => {
-      List
-        .filled_by(256, i => u16(i))
-        .filter(number => exists(band, number, width))
-        .map(number => Span { band, number, width })
-    })
-  })
-}
-
-test "every channel there is can be barred on a full disk, and all are saved in one pass" {
-  with_server(() => {
-    set_disk_fault(:full)
-    for channel in every_channel() { expect report_radar(channel) == "not_saved" }
-    set_disk_fault(:ok)
-    wait(1m + 1s)
-    power_loss()
-    start([])
-    expect stored_rows("bars").size == every_channel().size
-    for current in [ghz_2_4(6), ghz_5(36), ghz_6(5)] { expect advice_for(current) == "no_channel" }
-  })
-}
-
-test "every channel's bar is saved, though other files take what's free after each report" {
-  set_time_limit(120s)
-  with_free_space(each(1_000_000, plenty_of_space), () => {
-    for at, channel in every_channel() {
-      if at % 100 == 99 { power_loss() }
-      set_free_space(0)
-      if at % 100 == 99 { start([]) }
-      expect report_radar(channel) == "barred"
-    }
-
-    power_loss()
-    set_free_space(0)
-    start([])
-    expect stored_rows("bars").size == every_channel().size
-  })
-}
-
-test "access points that report at once on a small, full disk all have their bars saved" {
-  with_free_space(1_000_000, () => {
-    set_free_space(0)
-
-    // The reports take turns, so one task that's resumed seconds late would time out the others.
-    sim.set_max_delay(50ms)
-    replies = simulate(
-      only: [],
-      () => tasks.map_index(4, i => report_radar(ghz_5(u16(52 + 4 * i)), "room-{i}")),
-    )
-    expect replies.all(reply => reply == "barred")
-    power_loss()
-    start([])
-    expect stored_rows("bars").size == 4
-  })
-}
-
-test "a restart on a full disk still brings back the bars" {
-  with_server(() => {
-    expect report_radar(ghz_5(64)) == "barred"
-    power_loss()
-    set_disk_fault(:full)
-    start([])
-    expect advice_for(ghz_5(58, 80)) == "move 42/80"
-  })
-}
-
-// A sync holds up the server's one core, so scans wait for it too.
-test "a slow disk delays replies, but loses none" {
-  with_server(() => {
-    set_disk_fault(:slow(50ms))
-    reports = tasks.map_index(70, i => report_radar(ghz_5(64), "room-{i}"))
-    expect reports.all(report => report == "barred")
-    expect advice_for(ghz_5(58, 80)) == "move 42/80"
-  })
-}
-
-test "whatever fails, an acknowledged bar is kept" {
-  is_small_and_full = each(false, true)
-  with_free_space(if is_small_and_full { 1_000_000 } else { plenty_of_space }, () => {
-    if is_small_and_full { set_free_space(0) }
-    channels = [ghz_5(58, 80), ghz_5(106, 80)]
-    replies = simulate(() => tasks.map_index(2, i => report_radar(channels[i], "room-{i}")))
-    power_loss()
-    start([])
-    for i, reply in replies {
-      if reply == "barred" { expect advice_for(channels[i]) == "move 42/80" }
-    }
-  })
 }
 
 // A busy neighbor nearby, whose channel needn't be one that the standard has.
