@@ -232,72 +232,6 @@ fn in_short(text: Str) -> Text {
   "move to {number} for {reason} ({score} to {new_score})"
 }
 
-test "a named radio waits for three scans that call for a move, and then goes by the latest" {
-  with_server(region: four_channels, () => {
-    expect reply_to(1, crowded(a))
-      == `{"type":"stay","id":1,"current":{"channel":{"band":"5","number":42,"width":80},`
-        + `"score":53333,"sources":[{"bssid":"02:00:00:00:00:ff",`
-        + `"channel":{"band":"5","number":42,"width":80},"load":500}]},"waiting":2}`
-    expect told(2, crowded(a)) == "stay, waiting 1"
-    expect told(3, scan_by(a, 42, [heard(s, 42), heard(b, 58)]))
-      == "move to 106 for gain (53333 to 80000)"
-    expect told(4, crowded(a)) == "move to 58 for gain (53333 to 80000)"
-  })
-}
-
-test "a row is broken by a quiet scan, another channel or a restart" {
-  with_server(region: four_channels, () => {
-    expect told(1, crowded(a)) == "stay, waiting 2"
-    expect told(2, crowded(a)) == "stay, waiting 1"
-    expect told(3, scan_by(a, 42)) == "stay (80000)"
-    expect told(4, crowded(a)) == "stay, waiting 2"
-    expect told(5, crowded(a, 58)) == "stay, waiting 2"
-    start([])
-    expect told(6, crowded(a, 58)) == "stay, waiting 2"
-  })
-}
-
-test "a row isn't touched by time, or by an unnamed or invalid scan" {
-  with_server(region: four_channels, () => {
-    expect told(1, crowded(a)) == "stay, waiting 2"
-    expect told(2, Scan { ..crowded(a), radio: none, own: [network(a)] })
-      == "move to 58 for gain (53333 to 80000)"
-    misspelled = json.encode(scan_by(a, 42)).replace(`"own"`, `"owned"`)
-    expect type_of(send(`{"type":"scan","id":3,` + misspelled[1..])) == "invalid"
-    wait(5m)
-    move_clock(24h)
-    expect told(4, crowded(a)) == "stay, waiting 1"
-  })
-}
-
-test "a radio that has to leave its channel never waits, and its row is broken" {
-  with_server(region: four_channels.replace("30", "1"), () => {
-    expect told(1, crowded(b, 138)) == "move to 42 for not_in_table (53333 to 80000)"
-
-    expect told(1, crowded(a)) == "stay, waiting 2"
-    expect report_radar(ghz_5(36)) == "barred"
-    expect told(2, crowded(a)) == "move to 58 for radar (53333 to 80000)"
-    for channel in [ghz_5(52), ghz_5(114, 160)] { expect report_radar(channel) == "barred" }
-    expect told(3, crowded(a)) == "no_channel (53333)"
-
-    wait(1m)
-    expect told(4, crowded(a)) == "stay, waiting 2"
-  })
-}
-
-test "--confirm sets how many scans have to call for a move" {
-  confirm = each(1, 2, 100)
-  with_server(["--confirm", "{confirm}"], four_channels, () => {
-    for id in 1..confirm {
-      expect told(id, crowded(a)) == "stay, waiting {confirm - id}"
-    }
-
-    for id in confirm..confirm + 3 {
-      expect told(id, crowded(a)) == "move to 58 for gain (53333 to 80000)"
-    }
-  })
-}
-
 test "the server won't start with any other --confirm" {
   confirm = each("0", "101", "-1", "2.5", "three", "")
   with_server(() => {
@@ -311,59 +245,6 @@ test "the server won't start with any other --confirm" {
 // Each is a radio whose number is from `first` on, and hears nobody.
 fn let_others_scan(count: Int, first: Int = 0) {
   for radio in first..first + count { expect told(1, scan_by(u8(radio), 122)) == "stay (80000)" }
-}
-
-test "64 radios are remembered, and a 65th displaces the one whose last scan is oldest" {
-  with_server(region: four_channels, () => {
-    expect told(1, crowded(a)) == "stay, waiting 2"
-    let_others_scan(63)
-    kitchen = json.encode(scan_by(b, 42)).replace("{network(b)}", "kitchen")
-    expect type_of(send(`{"type":"scan","id":1,` + kitchen[1..])) == "invalid"
-    expect told(2, crowded(a)) == "stay, waiting 1"
-    let_others_scan(64, first: 63)
-    expect told(3, crowded(a)) == "stay, waiting 2"
-  })
-}
-
-test "a resent scan doesn't add to the row" {
-  with_server(region: four_channels, () => {
-    move = "move to 58 for gain (53333 to 80000)"
-    expect [1, 2, 2, 3, 4].map(id => told(id, crowded(a)))
-      == ["stay, waiting 2", "stay, waiting 1", "stay, waiting 1", move, move]
-  })
-}
-
-test "a resent scan takes the last one's place, whatever each of them called for" {
-  first_copy = each(scan_by(a, 42), crowded(a), crowded(a, 58))
-  with_server(region: four_channels, () => {
-    expect told(1, crowded(a)) == "stay, waiting 2"
-    _ = told(2, first_copy)
-    expect told(2, crowded(a)) == "stay, waiting 1"
-    expect told(2, crowded(a, 58)) == "stay, waiting 2"
-    expect told(2, scan_by(a, 42)) == "stay (80000)"
-    expect told(3, crowded(a)) == "stay, waiting 2"
-  })
-}
-
-test "only the id of the same radio's last scan marks a resent one" {
-  with_server(region: four_channels, () => {
-    expect told(0, crowded(a)) == "stay, waiting 2"
-    expect told(1, crowded(b)) == "stay, waiting 2"
-    expect told(1, crowded(a)) == "stay, waiting 1"
-    expect told(1, crowded(b), from: "attic") == "stay, waiting 2"
-    expect told(0, crowded(a)) == "move to 58 for gain (53333 to 80000)"
-  })
-}
-
-test "a resent scan keeps its radio from being the oldest" {
-  with_server(region: four_channels, () => {
-    for radio in [a, b] { expect told(1, crowded(radio)) == "stay, waiting 2" }
-    let_others_scan(62)
-    expect told(1, crowded(a)) == "stay, waiting 2"
-    let_others_scan(1, first: 62)
-    expect told(2, crowded(a)) == "stay, waiting 1"
-    expect told(2, crowded(b)) == "stay, waiting 2"
-  })
 }
 
 // Moves are advised at the first scan that calls for one.
@@ -406,13 +287,6 @@ test "three radios that scan at once are answered as if one had followed another
     scans = scans_of_three()
     replies = simulate(only: [], () => tasks.map_index(3, i => told(1, scans[i], "room-{i}")))
     expect replies.sorted() == three_answers.sorted()
-  })
-}
-
-test "copies of a scan that arrive at once count as one" {
-  with_server(region: four_channels, () => {
-    replies = simulate(only: [], () => tasks.map_index(3, i => told(1, crowded(a), "room-{i}")))
-    expect replies.all(reply => reply == "stay, waiting 2")
   })
 }
 

@@ -155,6 +155,13 @@ pub fn bar(channel: Channel) {
   expect send(radar(channel), from: "attic").summary() == "barred"
 }
 
+// Takes up the server's memory with named radios that hear nobody, numbered from `first` on.
+pub fn let_others_scan(count: Int, first: Int = 0, current: Channel = ch122) {
+  for radio in first..first + count {
+    expect send(scan(current, radio: u8(radio))).summary() == "stay (80000)"
+  }
+}
+
 // The reply's type, followed by whichever of these it has: the target's number and width, the
 // reason, the scores, `waiting` and `ignored`.
 pub fn Reply.summary(self) -> Text {
@@ -181,6 +188,9 @@ pub fn Reply.summary(self) -> Text {
 
 // The summary for a radio that hears nobody on a barred channel of 80 MHz, while 42 is free.
 pub const off_radar = "move to 42/80 for radar (80000 to 80000)"
+
+// The summary for a `crowded` scan from 42 that's told to move, while 58 is free.
+pub const to_58 = "move to 58/80 for gain (53333 to 80000)"
 
 // Each source of the current channel's interference, as its address and channel.
 pub fn Reply.sources(self) -> List<(Text, Channel)> {
