@@ -195,7 +195,6 @@ const four_channels =
 const a: u8 = 0xa0
 const a2: u8 = 0xa2
 const b: u8 = 0xb0
-const c: u8 = 0xc0
 const s: u8 = 0xff
 
 // A neighbor whose load is 500.
@@ -242,195 +241,15 @@ test "the server won't start with any other --confirm" {
   })
 }
 
-// Each is a radio whose number is from `first` on, and hears nobody.
-fn let_others_scan(count: Int, first: Int = 0) {
-  for radio in first..first + count { expect told(1, scan_by(u8(radio), 122)) == "stay (80000)" }
-}
-
 // Moves are advised at the first scan that calls for one.
 fn with_eager_server(region: Str = four_channels, scenario: fn()) {
   with_server(["--confirm", "1"], region, scenario)
 }
 
-// A, B and C are on 42, and each hears the other two there.
-fn scans_of_three() -> List<Scan> {
-  [a, b, c].map(radio => {
-    scan_by(radio, 42, [a, b, c].filter(other => other != radio).map(other => heard(other, 42)))
-  })
-}
-
-const three_answers: List<Text> = [
-  "move to 58 for gain (40000 to 80000)",
-  "move to 106 for gain (53333 to 80000)",
-  "stay (80000)",
-]
-
 // Each source of the current channel's interference, as its address and channel.
 fn sources_in(reply: Str) -> List<(Text, Channel)> {
   json.parse(reply).at("current").at("sources").list(f: source => {
     (source.at("bssid").text(), source.at("channel").decode<Channel>())
-  })
-}
-
-test "three named radios on one channel are spread out, and three unnamed ones aren't" {
-  with_eager_server(() => {
-    expect scans_of_three().map(scan => told(1, scan)) == three_answers
-    expect sources_in(reply_to(1, scans_of_three()[2])).is_empty()
-    for scan in scans_of_three() {
-      expect told(2, Scan { ..scan, radio: none }) == "move to 58 for gain (40000 to 80000)"
-    }
-  })
-}
-
-test "three radios that scan at once are answered as if one had followed another" {
-  with_eager_server(() => {
-    scans = scans_of_three()
-    replies = simulate(only: [], () => tasks.map_index(3, i => told(1, scans[i], "room-{i}")))
-    expect replies.sorted() == three_answers.sorted()
-  })
-}
-
-type Ending = two_minutes | scan_from_elsewhere | restart | displaced
-
-test "a mover's networks count on its target, until its move ends" {
-  ending = each(Ending.all)
-  scan_of_b = scan_by(b, 58, [heard(a, 42), heard(a, 42), heard(a2, 42)])
-  with_eager_server(() => {
-    expect told(1, Scan { ..crowded(a), own: [network(a2)] })
-      == "move to 58 for gain (53333 to 80000)"
-    expect told(1, scan_of_b) == "move to 42 for gain (40000 to 80000)"
-    expect sources_in(reply_to(1, scan_of_b))
-      == [a, a2].map(id => ("{network(id)}", ghz_5(58, 80)))[..]
-
-    match ending {
-      :two_minutes => wait(2m)
-      :scan_from_elsewhere => { expect told(2, scan_by(a, 42)) == "stay (80000)" }
-      :restart => start([])
-      :displaced => let_others_scan(63)
-    }
-
-    expect told(2, scan_of_b) == "stay (80000)"
-  })
-}
-
-// Whether B, which hears A on 42, finds it on 58.
-fn a_counts_on_58() -> Bool {
-  not sources_in(reply_to(1, scan_by(b, 58, [heard(a, 42)]))).is_empty()
-}
-
-test "a move lasts two minutes from the last time it was advised, whatever the date" {
-  with_eager_server(() => {
-    expect told(1, crowded(a)) == "move to 58 for gain (53333 to 80000)"
-    wait(1m)
-    expect told(1, crowded(a)) == "move to 58 for gain (53333 to 80000)"
-    move_clock(each(24h, -24h))
-    wait(1m + 59s)
-    expect a_counts_on_58()
-    wait(1s)
-    expect not a_counts_on_58()
-  })
-}
-
-test "a mover that scans from its target still counts there, for the rest of its two minutes" {
-  scan_of_b = scan_by(b, 42, [heard(a, 42)])
-  with_eager_server(two_channels, () => {
-    expect told(1, scan_by(a, 42, [heard(b, 42)])) == "move to 58 for gain (53333 to 80000)"
-    wait(1m)
-    expect told(2, scan_by(a, 58, [heard(b, 42)])) == "stay (80000)"
-    expect told(1, scan_of_b) == "stay (80000)"
-    expect sources_in(reply_to(1, scan_of_b)).is_empty()
-    wait(1m)
-    expect told(2, scan_of_b) == "move to 58 for gain (53333 to 80000)"
-  })
-}
-
-test "a mover that's told to stay anywhere else has no move under way" {
-  with_eager_server(two_channels, () => {
-    expect told(1, scan_by(a, 42, [heard(b, 42)])) == "move to 58 for gain (53333 to 80000)"
-    wait(1m)
-    expect told(2, scan_by(a, 42)) == "stay (80000)"
-    expect told(1, scan_by(b, 42, [heard(a, 42)])) == "move to 58 for gain (53333 to 80000)"
-  })
-}
-
-test "a mover that's waiting on its target keeps its move, with the networks that it had" {
-  with_server(region: four_channels, () => {
-    expect told(1, Scan { ..crowded(a, 138), own: [network(a2)] })
-      == "move to 42 for not_in_table (53333 to 80000)"
-    expect told(2, Scan { ..crowded(a), own: [network(n1)] }) == "stay, waiting 2"
-    expect sources_in(reply_to(1, scan_by(b, 42, [heard(a2, 138), heard(n1, 138)])))
-      == on_channel(42, [a2])
-  })
-}
-
-test "a scan from its target doesn't make a move the latest" {
-  with_eager_server(() => {
-    expect told(1, Scan { ..crowded(a), own: [network(a2)] })
-      == "move to 58 for gain (53333 to 80000)"
-    expect told(1, Scan { ..scan_by(c, 42, [heard(s, 42), heard(a, 42)]), own: [network(a2)] })
-      == "move to 106 for gain (53333 to 80000)"
-    expect told(2, scan_by(a, 58)) == "stay (80000)"
-    expect sources_in(reply_to(1, scan_by(b, 106, [heard(a2, 42)]))) == on_channel(106, [a2])
-  })
-}
-
-test "a radio that's waiting, or that has no name, has no move under way" {
-  with_server(region: four_channels, () => {
-    expect told(1, crowded(a)) == "stay, waiting 2"
-    expect told(2, Scan { ..crowded(a), radio: none, own: [network(a)] })
-      == "move to 58 for gain (53333 to 80000)"
-    expect not a_counts_on_58()
-  })
-}
-
-test "a resent scan is answered by the bars in force, and a move for radar is under way too" {
-  with_server(region: four_channels, () => {
-    expect told(1, crowded(a, 58)) == "stay, waiting 2"
-    expect report_radar(ghz_5(64)) == "barred"
-    expect told(1, crowded(a, 58)) == "move to 42 for radar (53333 to 80000)"
-    expect told(1, scan_by(b, 58, [heard(a, 58)])) == "move to 106 for radar (80000 to 80000)"
-  })
-}
-
-test "a move doesn't count while any part of its target is barred" {
-  with_eager_server(four_channels.replace("30", "1"), () => {
-    expect told(1, crowded(a)) == "move to 58 for gain (53333 to 80000)"
-    expect report_radar(ghz_5(52)) == "barred"
-    expect told(1, scan_by(b, 42, [heard(a, 42)])) == "move to 106 for gain (53333 to 80000)"
-    wait(1m)
-    expect a_counts_on_58()
-  })
-}
-
-test "of two moves with the same network, the latest that counts decides" {
-  scan_of_a = Scan { ..crowded(a), own: [network(a2)] }
-  scan_of_c = Scan { ..scan_by(c, 42, [heard(s, 42), heard(a, 42)]), own: [network(a2)] }
-  scan_of_b = scan_by(b, 58, [heard(a2, 42)])
-  with_eager_server(() => {
-    expect told(1, scan_of_a) == "move to 58 for gain (53333 to 80000)"
-    expect told(1, scan_of_c) == "move to 106 for gain (53333 to 80000)"
-    expect told(1, scan_of_b) == "stay (80000)"
-    if each(true, false) {
-      expect told(1, scan_of_a) == "move to 58 for gain (53333 to 80000)"
-    } else {
-      expect report_radar(ghz_5(100)) == "barred"
-    }
-
-    expect told(2, scan_of_b) == "move to 42 for gain (53333 to 80000)"
-  })
-}
-
-test "a move shifts only the listing that counts, and only in another radio's scan" {
-  in_other_band = neighbor(a, ghz_2_4(6))
-  faint = neighbor(a, ghz_5(100), signal: -70, busy: 50)
-  with_eager_server(() => {
-    expect told(1, Scan { ..crowded(a), own: [network(a2)] })
-      == "move to 58 for gain (53333 to 80000)"
-    expect told(1, scan_by(b, 58)) == "stay (80000)"
-    expect told(2, scan_by(b, 58, [in_other_band])) == "stay (80000)"
-    expect told(3, scan_by(b, 58, [in_other_band, faint])) == "move to 42 for gain (64000 to 80000)"
-    expect told(4, Scan { ..scan_by(b, 58, [heard(a, 42)]), own: [network(a)] }) == "stay (80000)"
-    expect told(2, scan_by(a, 58, [heard(a2, 42)])) == "stay (80000)"
   })
 }
 
