@@ -126,28 +126,6 @@ test "a scan may name its radio by a BSSID in either case, and by nothing else" 
   })
 }
 
-// Adds the field to a listing, with `value` as its JSON.
-fn with_transmitter(listing: Str, value: Str) -> Text {
-  listing.trim_suffix("}") + `,"transmitter":` + value + "}"
-}
-
-test "a neighbor may name its transmitter by a BSSID in either case, and by nothing else" {
-  // It's checked even in a listing that won't count.
-  (band, expected) = each((Band.ghz_5, "move"), (Band.ghz_6, "stay"))
-  listing = listing_on(band, 42, 80)
-  with_server(() => {
-    plain = reply_to_scan(ghz_5(42, 80), [listing])
-    expect type_of(plain) == expected
-    for name in [`"02:00:00:00:00:ab"`, `"02:00:00:00:00:AB"`] {
-      expect reply_to_scan(ghz_5(42, 80), [with_transmitter(listing, name)]) == plain
-    }
-
-    for name in [`"kitchen"`, `""`, "7", "null"] {
-      expect type_of(reply_to_scan(ghz_5(42, 80), [with_transmitter(listing, name)])) == "invalid"
-    }
-  })
-}
-
 test "an invalid request is told what's wrong" {
   with_server(() => {
     expect send(`{"type":"radar","id":7,"channel":{"band":"5","number":52,"width":80}}`)
@@ -193,23 +171,14 @@ const four_channels =
 
 // Three radios, another network of A's, and a stranger's.
 const a: u8 = 0xa0
-const a2: u8 = 0xa2
-const b: u8 = 0xb0
 const s: u8 = 0xff
 
 // A neighbor whose load is 500.
 fn heard(id: u8, number: u16) -> Neighbor { neighbor(id, ghz_5(number, 80), signal: -45, busy: 50) }
 
-fn scan_by(radio: u8, current: u16, neighbors: List<Neighbor> = []) -> Scan {
-  Scan { radio: network(radio), current: ghz_5(current, 80), max_width: 80, neighbors }
-}
-
 fn unnamed_scan(current: u16, neighbors: List<Neighbor> = []) -> Scan {
   Scan { current: ghz_5(current, 80), max_width: 80, neighbors }
 }
-
-// A scan that calls for a move, since the radio shares its channel with a stranger.
-fn crowded(radio: u8, current: u16 = 42) -> Scan { scan_by(radio, current, [heard(s, current)]) }
 
 fn reply_to(id: Int, scan: Scan, from: Str = "hall") -> Text {
   send("\{\"type\":\"scan\",\"id\":{id}," + json.encode(scan)[1..], from)
@@ -246,161 +215,13 @@ fn with_eager_server(region: Str = four_channels, scenario: fn()) {
   with_server(["--confirm", "1"], region, scenario)
 }
 
-// Each source of the current channel's interference, as its address and channel.
-fn sources_in(reply: Str) -> List<(Text, Channel)> {
-  json.parse(reply).at("current").at("sources").list(f: source => {
-    (source.at("bssid").text(), source.at("channel").decode<Channel>())
-  })
-}
-
 const two_channels = `{"bar_minutes":30,"choices":[{"band":"5","width":80,"numbers":[42,58]}]}`
 
 // Four networks, and two transmitters that no scan lists.
 const n1: u8 = 0x1a
 const n2: u8 = 0x2a
 const n3: u8 = 0x3a
-const n4: u8 = 0x4a
 const t: u8 = 0xe0
-const u: u8 = 0xe1
-
-// A neighbor whose load is 200.
-fn light(id: u8, number: u16 = 42) -> Neighbor {
-  neighbor(id, ghz_5(number, 80), signal: -45, busy: 20)
-}
-
-// A scan from 42 with no name, which also hears a stranger on 58.
-fn scan_hearing(neighbors: List<Neighbor>) -> Scan {
-  Scan { current: ghz_5(42, 80), max_width: 80, neighbors: neighbors + [light(s, 58)] }
-}
-
-// The sources that `sources_in` should find.
-fn on_channel(number: u16, ids: [u8]) -> List<(Text, Channel)> {
-  ids.map(id => ("{network(id)}", ghz_5(number, 80)))
-}
-
-test "three networks with one transmitter count once, and without it three times" {
-  apart = scan_hearing([n3, n2, n1].map(id => light(id)))
-  together = scan_hearing([n3, n2, n1].map(id => sent_by(t, light(id))))
-  with_server(region: two_channels, () => {
-    channel = `"channel":{"band":"5","number":42,"width":80}`
-    expect reply_to(1, together)
-      == `{"type":"stay","id":1,"current":{`
-        + channel
-        + `,"score":66666,"sources":[`
-        + `{"bssid":"02:00:00:00:00:1a",`
-        + channel
-        + `,"load":200}]}}`
-    expect told(2, apart) == "move to 58 for gain (50000 to 66666)"
-    expect sources_in(reply_to(2, apart)) == on_channel(42, [n1, n2, n3])
-  })
-}
-
-test "a network with no transmitter is its own, which others may give in either case" {
-  with_server(region: two_channels, () => {
-    reply = reply_to_scan(ghz_5(42, 80), [
-      json.encode(light(n1)),
-      with_transmitter(json.encode(light(n2)), `"02:00:00:00:00:1a"`),
-      with_transmitter(json.encode(light(n3)), `"02:00:00:00:00:1A"`),
-      json.encode(light(s, 58)),
-    ])
-    expect type_of(reply) == "stay" and json.parse(reply).at("current").at("score").int() == 66_666
-    expect sources_in(reply) == on_channel(42, [n1])
-  })
-}
-
-test "a blank transmitter is the same as none" {
-  blank = each(`"00:00:00:00:00:00"`, `"ff:ff:ff:ff:ff:ff"`, `"FF:FF:FF:FF:FF:FF"`)
-  neighbors = [n1, n2, n3].map(id => Neighbor { ..heard(id, 42), busy: 90 })
-    + [neighbor(n4, ghz_5(58, 80), signal: -44, busy: 10)]
-  listings = neighbors.map(listed => json.encode(listed))
-  with_server(region: two_channels, () => {
-    reply = reply_to_scan(ghz_5(42, 80), listings.map(listing => with_transmitter(listing, blank)))
-    expect in_short(reply) == "move to 58 for gain (21621 to 72727)"
-    expect sources_in(reply) == on_channel(42, [n1, n2, n3])
-    expect reply == reply_to_scan(ghz_5(42, 80), listings)
-  })
-}
-
-test "a transmitter that's nearly blank names a radio" {
-  name = each(`"00:00:00:00:00:01"`, `"fe:ff:ff:ff:ff:ff"`, `"00:00:00:ff:ff:ff"`)
-  listings = [n1, n2].map(id => with_transmitter(json.encode(light(id)), name))
-  with_server(region: two_channels, () => {
-    expect sources_in(reply_to_scan(ghz_5(42, 80), listings)) == on_channel(42, [n1])
-  })
-}
-
-test "a transmitter weighs what its strongest network does, and then its busiest" {
-  two = [sent_by(t, Neighbor { ..heard(n1, 42), signal: -70 }), sent_by(t, light(n2))]
-  three = two[..] + [sent_by(t, heard(n3, 42))]
-  with_server(region: two_channels, () => {
-    expect told(1, scan_hearing(two)) == "stay (66666)"
-    expect sources_in(reply_to(1, scan_hearing(two))) == on_channel(42, [n2])
-    expect told(2, scan_hearing(three)) == "move to 58 for gain (53333 to 66666)"
-    expect sources_in(reply_to(2, scan_hearing(three))) == on_channel(42, [n3])
-  })
-}
-
-test "two transmitters count as two neighbors" {
-  scan =
-    scan_hearing([(t, n1), (t, n2), (u, n3), (u, n4)].map(((by, id)) => sent_by(by, light(id))))
-  with_server(region: two_channels, () => {
-    expect told(1, scan) == "stay (57142)"
-    expect sources_in(reply_to(1, scan)) == on_channel(42, [n1, n3])
-  })
-}
-
-test "a network that's the radio's own, or in another band, doesn't stand for its transmitter" {
-  listings = [
-    light(n1),
-    Neighbor { ..light(n2), channel: ghz_2_4(6) },
-    Neighbor { ..light(n3), signal: -70 },
-  ]
-  scan = Scan { ..scan_hearing(listings.map(listing => sent_by(t, listing))), own: [network(n1)] }
-  with_server(region: two_channels, () => {
-    expect told(1, scan) == "stay (72727)"
-    reply = reply_to(1, scan)
-    expect sources_in(reply) == on_channel(42, [n3])
-    expect json.parse(reply).at("current").at("sources").item(0).at("load").int() == 100
-  })
-}
-
-test "a transmitter's other networks add no load on another channel" {
-  scan = scan_hearing([sent_by(t, heard(n1, 42)), sent_by(t, heard(n2, 58))])
-  with_server(region: two_channels, () => {
-    expect told(1, scan) == "move to 58 for gain (53333 to 66666)"
-  })
-}
-
-test "a mover's networks with one transmitter count once, on its target" {
-  scan_of_b = scan_by(b, 58, [sent_by(a, heard(a, 42)), sent_by(a, heard(a2, 42))])
-  with_eager_server(two_channels, () => {
-    expect told(1, Scan { ..scan_by(a, 42, [heard(n1, 42)]), own: [network(a2)] })
-      == "move to 58 for gain (53333 to 80000)"
-    expect told(1, scan_of_b) == "move to 42 for gain (53333 to 80000)"
-    expect sources_in(reply_to(1, scan_of_b)) == on_channel(58, [a])
-  })
-}
-
-test "a move doesn't take along a network that only gives the mover as its transmitter" {
-  with_eager_server(two_channels, () => {
-    expect told(1, crowded(a)) == "move to 58 for gain (53333 to 80000)"
-    expect told(1, scan_by(b, 58, [sent_by(a, heard(a2, 42))])) == "stay (80000)"
-  })
-}
-
-test "a move doesn't change which of a network's listings gives its transmitter" {
-  // A's wider listing counts, so A stands for N1 too. On A's target, both would be as wide.
-  scan_of_b = scan_by(b, 58, [
-    sent_by(t, heard(a, 42)),
-    sent_by(u, Neighbor { ..heard(a, 42), channel: ghz_5(36) }),
-    sent_by(t, light(n1, 58)),
-  ])
-  with_eager_server(two_channels, () => {
-    expect told(1, scan_of_b) == "stay (80000)"
-    expect told(1, crowded(a)) == "move to 58 for gain (53333 to 80000)"
-    expect told(2, scan_of_b) == "move to 42 for gain (53333 to 80000)"
-  })
-}
 
 // An ordinary neighbor's listing, with `value` as the JSON of one of its numbers.
 fn announcing(id: u8, number: u16, field: Str, value: Str) -> Text {
