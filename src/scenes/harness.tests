@@ -137,6 +137,14 @@ pub fn with_field(object: Str, name: Str, value: Str) -> Text {
   "{object.trim_suffix("}")},\"{name}\":{value}\}"
 }
 
+// The listing with `value` as the JSON of one of its numbers.
+pub fn announcing(listing: Str, field: Str, value: Str) -> Text {
+  (before, after) = listing.cut_text("\"{field}\":")
+  rest = after else panic("there's no such field")
+  end = rest.find_in(ascii_set(",}")) else panic("the listing doesn't end")
+  "{before}\"{field}\":{value}{rest[end..]}"
+}
+
 fn address(id: u8) -> Text { json.quote("{network(id)}") }
 
 // Replies
