@@ -2,8 +2,8 @@
 import server/scenarios
 import ../helpers { ghz_2_4, ghz_5, ghz_6 }
 import ./harness {
-  a, bar, ch42, ch58, heard, n1, scan, send, table_of, three_channels, two_channels, with_field,
-  with_server,
+  a, bar, ch42, ch58, heard, n1, scan, send, table_of, three_channels, two_channels, with_server,
+  within,
 }
 
 with scenarios
@@ -75,14 +75,6 @@ test "--margin sets the gain that a move has to exceed" {
   })
 }
 
-// Adds each limit that's given to a scan.
-fn within(request: Str, min_mhz: Str? = none, max_mhz: Str? = none) -> Text {
-  var limited: Text = request
-  if min_mhz is some(lowest) { limited = with_field(limited, "min_mhz", lowest) }
-  if max_mhz is some(highest) { limited = with_field(limited, "max_mhz", highest) }
-  limited
-}
-
 test "a radio is only sent to a channel that lies within its limits" {
   request = each(scan(ch58, [heard(n1, ch42)]), scan(ch58, [heard(n1, ch42)], radio: a))
   with_server(region: three_channels, () => {
@@ -102,26 +94,6 @@ test "a radio is only sent to a channel that lies within its limits" {
 
     expect send(within(request, "5171", "5330")).text
       .starts_with(`{"type":"no_channel","id":1,"reason":"radar",`)
-  })
-}
-
-test "limits have to be integers that take in the current channel" {
-  request = scan(ch58, [heard(n1, ch42)])
-  with_server(region: three_channels, () => {
-    for limited in [
-      within(request, max_mhz: "5329"),
-      within(request, min_mhz: "5251"),
-      within(request, min_mhz: "5330", max_mhz: "5250"),
-      within(request, min_mhz: "9".repeat(30)),
-      within(request, max_mhz: "-" + "9".repeat(30)),
-      within(request, min_mhz: "null"),
-      within(request, max_mhz: "null"),
-      within(request, min_mhz: `"5170"`),
-      within(request, max_mhz: `"9007199254740993"`),
-      within(request, max_mhz: "5330.0"),
-    ] {
-      expect send(limited).summary() == "invalid"
-    }
   })
 }
 

@@ -137,6 +137,14 @@ pub fn with_field(object: Str, name: Str, value: Str) -> Text {
   "{object.trim_suffix("}")},\"{name}\":{value}\}"
 }
 
+// Adds each limit that's given to a scan, as JSON.
+pub fn within(request: Str, min_mhz: Str? = none, max_mhz: Str? = none) -> Text {
+  var limited: Text = request
+  if min_mhz is some(lowest) { limited = with_field(limited, "min_mhz", lowest) }
+  if max_mhz is some(highest) { limited = with_field(limited, "max_mhz", highest) }
+  limited
+}
+
 // The listing with `value` as the JSON of one of its numbers.
 pub fn announcing(listing: Str, field: Str, value: Str) -> Text {
   (before, after) = listing.cut_text("\"{field}\":")

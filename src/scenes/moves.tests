@@ -5,7 +5,7 @@ import ../helpers { ghz_2_4, ghz_5 }
 import ./harness {
   a, a2, b, bar, c, ch106, ch138, ch42, ch58, confirm_at_once, crowded, four_channels, heard,
   let_others_scan, n1, n2, on_channel, scan, send, stranger, table_barring_for, three_channels,
-  to_58, two_channels, with_field, with_server,
+  to_58, two_channels, with_server, within,
 }
 
 with scenarios
@@ -165,9 +165,9 @@ test "a move counts though its target is outside the scanning radio's limits" {
   with_server(confirm_at_once, three_channels, () => {
     expect send(scan(ch42, [heard(n1, ch42), heard(n2, ch58)], radio: a)).summary()
       == "move to 106/80 for gain (53333 to 80000)"
-    expect send(with_field(scan(ch42, [heard(a, ch42)], radio: b), "max_mhz", "5330")).summary()
+    expect send(within(scan(ch42, [heard(a, ch42)], radio: b), max_mhz: "5330")).summary()
       == "stay (80000)"
-    expect send(with_field(scan(ch42, [heard(a, ch42)]), "max_mhz", "5330")).summary() == to_58
+    expect send(within(scan(ch42, [heard(a, ch42)]), max_mhz: "5330")).summary() == to_58
   })
 }
 

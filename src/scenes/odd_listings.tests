@@ -6,7 +6,7 @@ import ../channels { Band, Channel, Span, Width }
 import ../helpers { ghz_2_4, ghz_5, ghz_6 }
 import ./harness {
   a, announcing, bar, ch42, ch58, confirm_at_once, heard, n1, n2, n3, scan, send, to_58,
-  two_channels, with_field, with_server,
+  two_channels, with_server, within,
 }
 
 with scenarios
@@ -102,7 +102,7 @@ test "a named radio's row goes on with listings left out, and each reply has ign
   with_server(region: two_channels, () => {
     expect send(scan(ch42, listings, radio: a, own: [n2], id: 1)).summary()
       == "stay (53333), waiting 2, ignored 2"
-    expect send(with_field(scan(ch42, listings, radio: a, id: 2), "max_mhz", "5249")).summary()
+    expect send(within(scan(ch42, listings, radio: a, id: 2), max_mhz: "5249")).summary()
       == "invalid"
     expect send(scan(ch42, listings, radio: a, own: [n2], id: 3)).summary()
       == "stay (53333), waiting 1, ignored 2"
