@@ -3,10 +3,10 @@ import bytes { Bytes }
 import json { Json }
 
 // Channel n is centered at `base_mhz` + 5n, apart from the two exceptions in `center_mhz`.
-pub table Band | label: Str | base_mhz: Int {
-  ghz_2_4      | "2.4"      | 2407
-  ghz_5        | "5"        | 5000
-  ghz_6        | "6"        | 5950
+pub table Band | base_mhz: Int {
+  ghz_2_4      | 2407
+  ghz_5        | 5000
+  ghz_6        | 5950
 }
 
 pub Band is Json {
@@ -21,6 +21,10 @@ pub type Width = Int where it is 20 | 40 | 80 | 160 | 320, "must be 20, 40, 80, 
 // The frequencies that a network takes up, which for a neighbor may not be a standard channel.
 // `number` is at the center of the whole width, so 36 to 48 bonded together are number 42.
 pub data Span is Json { band: Band, number: u16, width: Width }
+
+// The store saves each barred channel in this form, so a change to Span's fields changes saved
+// data.
+pub Span is Bytes
 
 pub type Channel = Span
   where exists(it.band, it.number, it.width), "isn't the center of a channel of that band and width"
@@ -97,12 +101,12 @@ pub fn Span.lies_within(self, min_mhz: Int?, max_mhz: Int?) -> Bool {
   (min_mhz else @low_mhz()) <= @low_mhz() and @high_mhz() <= (max_mhz else @high_mhz())
 }
 
-// This is why a radio can ignore the neighbors in other bands.
+// So radar in one band never bars a channel in another. This doesn't hold of every Span: number 200
+// in the 5 GHz band would reach into 6 GHz. A neighbor that announces one is ignored there all the
+// same, because only those in the radio's own band compete with it.
 pub proof fn bands_never_overlap(a: Channel, b: Channel) {
   claim if a.overlaps(b) { a.band == b.band }
 }
-
-pub Span is Bytes
 
 pub Span is Shown {
   fn text(self) -> LogLine { "channel {@number} ({@low_mhz()} to {@high_mhz()} MHz)" }
