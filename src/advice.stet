@@ -1,5 +1,6 @@
 // Decides whether a radio should stay or move.
 import ./channels { Channel }
+import ./competitors { competitors_of }
 import ./rating { Rating, rate, repeats_change_no_rating, score }
 import ./region { Region }
 import ./scan { Scan }
@@ -51,7 +52,8 @@ pub fn is_barred(channel: Channel, barred: [Channel]) -> Bool {
 }
 
 pub spec fn gain_exceeds_margin(scan: Scan, target: Channel, margin: Int) -> Bool {
-  100 * score(target, scan.competitors()) > (100 + margin) * score(scan.current, scan.competitors())
+  100 * score(target, competitors_of(scan))
+    > (100 + margin) * score(scan.current, competitors_of(scan))
 }
 
 spec fn is_true(reason: Reason, scan: Scan, region: Region, barred: [Channel]) -> Bool {
@@ -91,7 +93,7 @@ pub fn advise(scan: Scan, region: Region, barred: [Channel], margin: Margin) -> 
         or not is_permitted(scan.current, scan, region, barred))
       and every other: Channel {
         if is_permitted(other, scan, region, barred) {
-          score(other, scan.competitors()) <= score(move.target.channel, scan.competitors())
+          score(other, competitors_of(scan)) <= score(move.target.channel, competitors_of(scan))
         }
       }
   }
@@ -108,23 +110,23 @@ pub fn advise(scan: Scan, region: Region, barred: [Channel], margin: Margin) -> 
     choices = region.channels()
     every at, other in choices {
       if is_permitted(other, scan, region, barred)
-          and score(other, scan.competitors()) == move.target.score {
+          and score(other, competitors_of(scan)) == move.target.score {
         choices[..at + 1].has(move.target.channel)
       }
     }
   }
 
   // The scores and sources are those of this scan's competitors, and the reason is the true one.
-  spec rated = rate(scan.current, scan.competitors())
+  spec rated = rate(scan.current, competitors_of(scan))
   claim match result {
     :stay(stay) => stay.current == rated and stay.waiting is none
     :move(move) => move.current == rated
-      and move.target == rate(move.target.channel, scan.competitors())
+      and move.target == rate(move.target.channel, competitors_of(scan))
       and is_true(move.reason, scan, region, barred)
     :no_channel(stop) => stop.current == rated and is_true(stop.reason, scan, region, barred)
   }
 
-  competitors = scan.competitors()
+  competitors = competitors_of(scan)
   current = rate(scan.current, competitors)
   permitted = permitted_channels(scan, region, barred)
   reason: Reason = if permitted.has(scan.current) {
@@ -156,8 +158,8 @@ pub proof fn repeats_change_no_advice(
   claim advise(a, region, barred, margin) == advise(b, region, barred, margin)
 
   prove every channel: Channel {
-    rate(channel, a.competitors()) == rate(channel, b.competitors())
-      and score(channel, a.competitors()) == score(channel, b.competitors())
+    rate(channel, competitors_of(a)) == rate(channel, competitors_of(b))
+      and score(channel, competitors_of(a)) == score(channel, competitors_of(b))
   } by {
     repeats_change_no_rating(a, b, channel)
   }

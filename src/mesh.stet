@@ -2,11 +2,12 @@
 import ./advice { Advice, Stay, gain_exceeds_margin, is_permitted }
 import ./bssid { Bssid }
 import ./channels { Channel }
+import ./competitors { chosen_stay_chosen, competitors_of, same_listings_same_competitors }
 import ./moves { MoveUnderWay }
 import ./policy { Policy }
 import ./protocol { RequestId }
 import ./row { Row, ends_with_calls }
-import ./scan { Neighbor, Scan, chosen_stay_chosen, same_listings_same_competitors }
+import ./scan { Neighbor, Scan }
 
 const max_radios = 64
 
@@ -191,13 +192,13 @@ spec fn shows_moves(
 // since a listing's channel can decide which transmitter its network has.
 fn Mesh.with_moves(self, name: Bssid, scan: Scan, barred: [Channel], now: MonotonicTime) -> Scan {
   claim result == Scan { ..scan, own: [], neighbors: result.neighbors }
-  claim scan.competitors() returns _
-  claim shows_moves(result.neighbors, scan.competitors(), @moves, name, scan, barred, now)
+  claim competitors_of(scan) returns _
+  claim shows_moves(result.neighbors, competitors_of(scan), @moves, name, scan, barred, now)
 
   // A later move overrides an earlier one.
-  var neighbors = scan.competitors()
+  var neighbors = competitors_of(scan)
   for at, move in @moves {
-    invariant shows_moves(neighbors, scan.competitors(), @moves[..at], name, scan, barred, now)
+    invariant shows_moves(neighbors, competitors_of(scan), @moves[..at], name, scan, barred, now)
 
     if move.mover != name and move.counts(scan.current.band, barred, now) {
       neighbors = neighbors.map(listed => move.shift(listed))
@@ -240,15 +241,15 @@ pub proof fn moves_keep_competitors(
   barred: [Channel],
   now: MonotonicTime,
 ) {
-  spec counted = mesh.with_moves(name, scan, barred, now).competitors()
-  claim every heard in scan.competitors() {
+  spec counted = competitors_of(mesh.with_moves(name, scan, barred, now))
+  claim every heard in competitors_of(scan) {
     any kept in counted {
       kept.bssid == heard.bssid and kept.signal == heard.signal and kept.busy == heard.busy
     }
   }
 
   claim every kept in counted {
-    any heard in scan.competitors() { kept.bssid == heard.bssid }
+    any heard in competitors_of(scan) { kept.bssid == heard.bssid }
   }
 
   chosen_stay_chosen(mesh.with_moves(name, scan, barred, now))
@@ -267,5 +268,5 @@ pub proof fn moves_keep_repeats_alike(
   claim mesh.with_moves(name, a, barred, now).hears_same_as(mesh.with_moves(name, b, barred, now))
 
   same_listings_same_competitors(a, b)
-  permutation_has_same_items(a.competitors(), b.competitors())
+  permutation_has_same_items(competitors_of(a), competitors_of(b))
 }

@@ -3,7 +3,6 @@ import random
 import ./channels { Span }
 import ./helpers { ghz_2_4, ghz_5, neighbor, network, sent_by }
 import ./region { Region }
-import ./scan { Neighbor }
 
 data Logged {
   name: Bssid,
@@ -52,7 +51,7 @@ fn Model.answer(
   now: MonotonicTime,
 ) -> Advice {
   moves = @unended_moves()
-  var neighbors = Scan { ..scan, radio: none, own: scan.own + [name] }.competitors()
+  var neighbors = competitors_of(Scan { ..scan, radio: none, own: scan.own + [name] })
   for edit counted in neighbors {
     for other in moves {
       target = other.sent_to else continue

@@ -1,9 +1,12 @@
 // Scores a channel by how much of it the neighbors would leave free.
 import ./bssid { Bssid }
 import ./channels { Channel, Span }
-import ./scan {
-  Neighbor, Scan, has_no_repeats, lesser_networks_same_competitors, same_listings_same_competitors,
+import ./competitors {
+  adds_lesser_networks, competitors_of, lesser_networks_same_competitors,
+  same_listings_same_competitors,
 }
+import ./networks { has_no_repeats }
+import ./scan { Neighbor, Scan }
 
 const noise_floor_dbm = -95
 const full_strength_dbm = -45
@@ -122,20 +125,20 @@ pub fn rate(channel: Channel, competitors: [Neighbor]) -> Rating {
 // Listing a neighbor again, or in another place, changes no channel's score or sources.
 pub proof fn repeats_change_no_rating(a: Scan, b: Scan, channel: Channel) {
   require a.hears_same_as(b)
-  claim score(channel, a.competitors()) == score(channel, b.competitors())
-  claim rate(channel, a.competitors()) == rate(channel, b.competitors())
+  claim score(channel, competitors_of(a)) == score(channel, competitors_of(b))
+  claim rate(channel, competitors_of(a)) == rate(channel, competitors_of(b))
 
   same_listings_same_competitors(a, b)
-  order_changes_no_sources(channel, a.competitors(), b.competitors())
+  order_changes_no_sources(channel, competitors_of(a), competitors_of(b))
 }
 
-// A radio weighs no more for announcing networks beside the one that counts, on any channel.
+// A transmitter weighs no more for announcing networks beside the one that counts, on any channel.
 pub proof fn lesser_networks_change_no_rating(plain: Scan, more: Scan, channel: Channel) {
-  require more.adds_lesser_networks_to(plain, plain.competitors())
-  claim rate(channel, more.competitors()) == rate(channel, plain.competitors())
+  require adds_lesser_networks(more, plain, competitors_of(plain))
+  claim rate(channel, competitors_of(more)) == rate(channel, competitors_of(plain))
 
   lesser_networks_same_competitors(plain, more)
-  order_changes_no_sources(channel, plain.competitors(), more.competitors())
+  order_changes_no_sources(channel, competitors_of(plain), competitors_of(more))
 }
 
 proof fn order_changes_no_sources(channel: Channel, a: [Neighbor], b: [Neighbor]) {

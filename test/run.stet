@@ -41,7 +41,7 @@ fn scan_of_size(size: Int, radio: Int? = none, transmitter: Int? = none) -> Text
   for n in 0..65_536 {
     listing = (if n == 0 { "" } else { "," })
       + "\{\"bssid\":{network(n)},"
-      + (if transmitter is some(sender) { "\"transmitter\":{network(sender)}," } else { "" })
+      + (if transmitter is some(given) { "\"transmitter\":{network(given)}," } else { "" })
       + `"channel":{"band":"5","number":36,"width":20},"signal":-60,"busy":30}`
     if scan.size + listing.size + 2 > size { break }
     scan.add(listing)
@@ -81,7 +81,7 @@ fn main() {
     panic("it didn't stay")
   }
 
-  // All the networks come from one radio, so they put a load of 210 on channel 42.
+  // All the networks come from one transmitter, so they put a load of 210 on channel 42.
   one_box = scan_of_size(largest_datagram, transmitter: 0).replace(`"number":58`, `"number":42`)
   if ask(port, one_box).at("current").at("score").int() != 66_115 {
     panic("one transmitter didn't count once")

@@ -1,8 +1,9 @@
 import random
+import ./bssid { Bssid }
 import ./helpers { ghz_2_4, ghz_5, network, neighbor, sent_by }
 
 fn competitors(neighbors: [Neighbor], own: [Bssid] = []) -> List<Neighbor> {
-  Scan { current: ghz_5(36), max_width: 80, own, neighbors }.competitors()
+  competitors_of(Scan { current: ghz_5(36), max_width: 80, own, neighbors })
 }
 
 test "of two listings, the stronger counts, then the busier, the wider and the higher" {
@@ -48,7 +49,7 @@ test "the radio's own networks don't count" {
 test "a radio's name counts as one of its own networks" {
   neighbors = [1, 2, 3].map(id => neighbor(u8(id), ghz_5(36)))
   scan = Scan { radio: network(1), current: ghz_5(36), max_width: 80, own: [network(2)], neighbors }
-  expect scan.competitors() == [neighbor(3, ghz_5(36))]
+  expect competitors_of(scan) == [neighbor(3, ghz_5(36))]
 }
 
 test "of a transmitter's networks, the stronger counts, then the busier, then the lower BSSID" {
@@ -89,10 +90,20 @@ test "transmitters aren't followed in a chain" {
 test "a network isn't the radio's own just because its transmitter is" {
   neighbors = [sent_by(1, neighbor(3, ghz_5(36))), sent_by(2, neighbor(4, ghz_5(36)))]
   scan = Scan { radio: network(1), current: ghz_5(36), max_width: 80, own: [network(2)], neighbors }
-  expect scan.competitors() == neighbors
+  expect competitors_of(scan) == neighbors
 }
 
-// A slow model, which works from the rules' words apart from `rank`. Its answer is in BSSID order.
+// Of a network's listings, the last in this order counts. BSSIDs here differ in their last byte.
+fn model_order(listed: Neighbor) -> List<Int> {
+  by_transmitter = match listed.transmitter {
+    none => -2
+    some(given) => if given == listed.bssid { -1 } else { Int(given.bytes[5]) }
+  }
+
+  [listed.signal, listed.busy, listed.channel.width, listed.channel.number, by_transmitter]
+}
+
+// A slow model, which works from the rules' words. Its answer is in BSSID order.
 fn model_competitors(scan: Scan) -> List<Neighbor> {
   heard = scan.neighbors.filter(listed => {
     listed.channel.band == scan.current.band
@@ -101,7 +112,7 @@ fn model_competitors(scan: Scan) -> List<Neighbor> {
   })
 
   networks = heard.filter(listed => {
-    heard.all(other => other.bssid != listed.bssid or other.rank() <= listed.rank())
+    heard.all(other => other.bssid != listed.bssid or model_order(other) <= model_order(listed))
   })
 
   var counted = networks.filter(one => {
@@ -137,6 +148,6 @@ test "the competitors agree with a slow model" (seed: u32) {
     own = [network(u8(rng.below(8)))]
     radio = network(u8(rng.below(8)))
     scan = Scan { radio, current: ghz_5(36), max_width: 80, own, neighbors }
-    expect scan.competitors().sorted_by(counted => counted.bssid) == model_competitors(scan)
+    expect competitors_of(scan).sorted_by(counted => counted.bssid) == model_competitors(scan)
   }
 }
