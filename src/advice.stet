@@ -30,7 +30,7 @@ pub spec fn is_permitted(channel: Channel, scan: Scan, region: Region, barred: [
   region.lists(channel)
     and channel.band == scan.current.band
     and channel.width <= scan.max_width
-    and channel.lies_within(scan.min_mhz, scan.max_mhz)
+    and channel.lies_within(scan.min_mhz?.value, scan.max_mhz?.value)
     and every bar in barred { not channel.overlaps(bar) }
 }
 
@@ -42,7 +42,7 @@ fn permitted_channels(scan: Scan, region: Region, barred: [Channel]) -> List<Cha
   region.channels().filter(channel => {
     channel.band == scan.current.band
       and channel.width <= scan.max_width
-      and channel.lies_within(scan.min_mhz, scan.max_mhz)
+      and channel.lies_within(scan.min_mhz?.value, scan.max_mhz?.value)
       and not is_barred(channel, barred)
   })
 }

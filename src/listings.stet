@@ -1,35 +1,14 @@
-// A scan as it's sent. An access point passes on whatever numbers its neighbors announce, so a
-// listing with one that's out of range is left out, and isn't held against the scan.
-import format
+// A neighbor as a scan lists it. An access point passes on whatever numbers its neighbors announce,
+// so a listing with one that's out of range is left out, and isn't held against the scan.
 import json { Json }
+import ./any_int { AnyInt }
 import ./bssid { Bssid }
-import ./channels { Band, Channel, Span, Width }
-import ./scan { Neighbor, Percent, Scan, Transmitter }
-
-// An integer of any size. It's only compared with ranges, so one that doesn't fit in an Int is read
-// as the nearest that does.
-data AnyInt { value: Int }
-
-// It's read by hand, since a scan has thousands and a json.Number allocates.
-AnyInt is Json {
-  fn put_to(self, edit out: json.Out, _: format.Levels) { out.put_int(@value) }
-
-  fn get_from<I: format.Reader of json.In>(edit input: I, _: format.Levels) -> AnyInt? {
-    input.read_or_unfit(try input.json(text => some(AnyInt.of(text))), "must be a whole number")
-  }
-}
-
-// `text` is any JSON value.
-fn AnyInt.of(text: Str) -> AnyInt? {
-  if not text.trim_prefix("-").bytes.all(byte => byte.is_digit()) { return none }
-  AnyInt {
-    value: text.to_int() else if text.starts_with("-") { Int.min_value() } else { Int.max_value() },
-  }
-}
+import ./channels { Band, Span, Width }
+import ./scan { Neighbor, Percent, Scan, ScanOf, Transmitter }
 
 data AnnouncedSpan { band: Band, number: AnyInt, width: AnyInt }
 
-data Listing {
+pub data Listing {
   bssid: Bssid,
   channel: AnnouncedSpan,
   signal: AnyInt,
@@ -37,7 +16,7 @@ data Listing {
   transmitter: Bssid? = none,
 }
 
-Listing is Json { null_is_none = false }
+pub Listing is Json { null_is_none = false }
 
 // README.md's ranges. They're written out, so that they check Neighbor's types too.
 spec fn Listing.is_in_range(self) -> Bool {
@@ -76,54 +55,30 @@ fn Listing.neighbor(self) -> Neighbor? {
   }
 }
 
-pub type SentScan {
-  radio: Bssid? = none,
-  current: Channel,
-  max_width: Width,
-  min_mhz: AnyInt? = none,
-  max_mhz: AnyInt? = none,
-  own: List<Bssid> = [],
-  neighbors: List<Listing>,
-}
-  where current.width <= max_width, "max_width can't be less than the current channel's width",
-    current.lies_within(min_mhz?.value, max_mhz?.value),
-    "the current channel has to lie within min_mhz and max_mhz"
-
-pub SentScan is Json { null_is_none = false }
-
-pub fn SentScan.scan(self) -> Scan {
+pub fn without_odd_listings(sent: ScanOf<Listing>) -> Scan {
   // The listings in range are all there as they were sent, and no others are.
-  claim every listing in @neighbors {
+  claim every listing in sent.neighbors {
     if listing.is_in_range() {
       any neighbor in result.neighbors { listing.is_read_as(neighbor) }
     }
   }
 
   claim every neighbor in result.neighbors {
-    any listing in @neighbors { listing.is_read_as(neighbor) }
+    any listing in sent.neighbors { listing.is_read_as(neighbor) }
   }
 
   // The rest is as it was sent.
-  claim result.radio == @radio and result.own == @own
-  claim result.current == @current and result.max_width == @max_width
-  claim result.min_mhz == @min_mhz?.value and result.max_mhz == @max_mhz?.value
+  claim result.radio == sent.radio and result.own == sent.own
+  claim result.current == sent.current and result.max_width == sent.max_width
+  claim result.min_mhz == sent.min_mhz and result.max_mhz == sent.max_mhz
 
-  neighbors = @neighbors.filter_map(listing => listing.neighbor())
-  Scan {
-    radio: @radio,
-    current: @current,
-    max_width: @max_width,
-    min_mhz: @min_mhz?.value,
-    max_mhz: @max_mhz?.value,
-    own: @own,
-    neighbors,
-  }
+  sent.with_neighbors(sent.neighbors.filter_map(listing => listing.neighbor()))
 }
 
 // How many networks have a listing that's left out, or none if none has.
-pub fn SentScan.ignored(self) -> Int? {
-  claim (result is none) == every listing in @neighbors { listing.is_in_range() }
+pub fn count_ignored(listings: [Listing]) -> Int? {
+  claim (result is none) == every listing in listings { listing.is_in_range() }
 
-  left_out = @neighbors.filter(listing => listing.neighbor() is none)
+  left_out = listings.filter(listing => listing.neighbor() is none)
   if left_out.is_empty() { none } else { Set.of(left_out.map(listing => listing.bssid)).size }
 }

@@ -1,5 +1,6 @@
 // The mesh is compared with a slow model, which keeps every scan and works from the rules' words.
 import random
+import ./any_int { AnyInt }
 import ./channels { Span }
 import ./helpers { ghz_2_4, ghz_5, neighbor, network, sent_by }
 import ./region { Region }
@@ -126,7 +127,7 @@ fn random_scan(edit rng: random.Rng) -> Scan {
     radio: network(u8(rng.below(3))),
     current,
     max_width: 80,
-    max_mhz: if current.number <= 58 and rng.below(3) == 0 { 5330 } else { none },
+    max_mhz: if current.number <= 58 and rng.below(3) == 0 { AnyInt { value: 5330 } } else { none },
     own: List.filled_by(rng.below(3), _ => network(u8(rng.below(5)))),
     neighbors,
   }

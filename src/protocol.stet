@@ -3,7 +3,8 @@ import format { Flat }
 import json { Json }
 import ./advice { Advice, Move, NoChannel, Stay }
 import ./channels { Channel }
-import ./listings { SentScan }
+import ./listings { Listing }
+import ./scan { ScanOf }
 
 pub const max_datagram_size = 65_535
 
@@ -11,7 +12,7 @@ pub const max_datagram_size = 65_535
 pub type RequestId = Int
 
 pub data RadarReport { channel: Channel }
-pub type Request = scan(SentScan) | radar(RadarReport)
+pub type Request = scan(ScanOf<Listing>) | radar(RadarReport)
 pub Request is Json { tag = :member("type") }
 
 pub data Bar { channel: Channel, minutes: Int }

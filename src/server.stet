@@ -5,6 +5,7 @@ import tasks
 import ./advice { Advice, advise }
 import ./bars
 import ./channels { Channel }
+import ./listings { count_ignored, without_odd_listings }
 import ./mesh { LiveMesh }
 import ./policy { Policy }
 import ./protocol { Answer, Bar, Problem, Reply, RequestId }
@@ -66,10 +67,10 @@ fn answer(policy: Policy, id: RequestId, datagram: [u8]) -> Reply {
   claim if protocol.read_request(datagram) returns request {
     match request {
       :scan(sent) => bars.bar_from_now never called
-        and result.ignored == sent.ignored()
+        and result.ignored == count_ignored(sent.neighbors)
         and any advice_for(under, asked, by) returned given {
           under == id
-            and asked == sent.scan()
+            and asked == without_odd_listings(sent)
             and by == policy
             and result.answer.value.advice() == given
         }
@@ -86,7 +87,7 @@ fn answer(policy: Policy, id: RequestId, datagram: [u8]) -> Reply {
   claim before advice_for(_, asked, _) {
     protocol.read_request(datagram) returns request
       and request is :scan(sent)
-      and asked == sent.scan()
+      and asked == without_odd_listings(sent)
   }
 
   request = protocol.read_request(datagram) catch e {
@@ -95,8 +96,8 @@ fn answer(policy: Policy, id: RequestId, datagram: [u8]) -> Reply {
 
   match request {
     :scan(sent) => Reply {
-      answer: Flat(Answer.of(advice_for(id, sent.scan(), policy))),
-      ignored: sent.ignored(),
+      answer: Flat(Answer.of(advice_for(id, without_odd_listings(sent), policy))),
+      ignored: count_ignored(sent.neighbors),
     }
     :radar(report) => Reply { answer: Flat(bar_channel(report.channel, policy.region)) }
   }
