@@ -1,4 +1,5 @@
 // Decides whether a radio should stay or move.
+import json { Json }
 import ./channels { Channel }
 import ./competitors { competitors_of }
 import ./rating { Rating, rate, repeats_change_no_rating, score }
@@ -17,6 +18,7 @@ pub data Stay { current: Rating, waiting: Int? = none }
 pub data Move { reason: Reason, current: Rating, target: Rating }
 pub data NoChannel { reason: Reason, current: Rating }
 pub type Advice = stay(Stay) | move(Move) | no_channel(NoChannel)
+pub Advice is Json { tag = :member("type") }
 
 pub spec fn Advice.recommended(self) -> Channel? {
   match self {

@@ -1,7 +1,8 @@
-// A request is one JSON object in one datagram, and so is its reply. README.md describes them.
+// A request is one JSON object in one datagram, and so is its reply. README.md describes them. The
+// server deals in a Request and its Answer, and only this module knows how those are laid out.
 import format { Flat }
 import json { Json }
-import ./advice { Advice, Move, NoChannel, Stay }
+import ./advice { Advice }
 import ./channels { Channel }
 import ./listings { Listing }
 import ./scan { ScanOf }
@@ -15,43 +16,14 @@ pub data RadarReport { channel: Channel }
 pub type Request = scan(ScanOf<Listing>) | radar(RadarReport)
 pub Request is Json { tag = :member("type") }
 
-pub data Bar { channel: Channel, minutes: Int }
-pub data Problem { message: Text }
-
 pub type Answer =
-  | stay(Stay)
-  | move(Move)
-  | no_channel(NoChannel)
-  | barred(Bar)
+  | advice(advice: Advice, ignored: Int?)  // `ignored` is how many networks had a listing left out
+  | barred(channel: Channel, minutes: Int)
   | not_saved
-  | invalid(Problem)
+  | invalid(message: Text)
 
-pub Answer is Json { tag = :member("type") }
-
-pub spec fn Answer.advice(self) -> Advice? {
-  match self {
-    :stay(stay) => Advice.stay(stay)
-    :move(move) => Advice.move(move)
-    :no_channel(no_channel) => Advice.no_channel(no_channel)
-    :barred(_) | :not_saved | :invalid(_) => none
-  }
-}
-
-pub fn Answer.of(take advice: Advice) -> Answer {
-  match take advice {
-    :stay(stay) => :stay(stay)
-    :move(move) => :move(move)
-    :no_channel(no_channel) => :no_channel(no_channel)
-  }
-}
-
-// `ignored` is how many networks had a listing left out of a scan.
-pub data Reply is Json { answer: Flat<Answer>, ignored: Int? = none }
-
-// Either a request or a reply.
-data Message<T> { id: RequestId, body: Flat<T> }
-
-Message<T: Json> is Json
+data RequestJson is Json { id: RequestId, body: Flat<Request> }
+data AdviceJson is Json { id: RequestId, ignored: Int? = none, body: Flat<Advice> }
 
 // Returns none if the datagram isn't meant as a request, and so gets no reply. Two servers that
 // answered each other's complaints would never stop.
@@ -63,9 +35,17 @@ pub fn request_id(datagram: [u8]) -> RequestId? {
 
 // A misspelled field is refused, since skipping it could change the advice.
 pub fn read_request(datagram: [u8]) -> Request fails json.Error {
-  json.decode_strict<Message<Request>>(datagram).body.value
+  json.decode_strict<RequestJson>(datagram).body.value
 }
 
-pub fn write_reply(id: RequestId, take reply: Reply) -> Text {
-  json.encode(Message { id, body: Flat(reply) })
+pub fn write_reply(id: RequestId, take answer: Answer) -> Text {
+  match take answer {
+    :advice(advice, ignored) => json.encode(AdviceJson { id, ignored, body: Flat(advice) })
+    :barred(channel, minutes) =>
+      reply("barred", id).put("channel", channel).put("minutes", minutes).finish()
+    :not_saved => reply("not_saved", id).finish()
+    :invalid(message) => reply("invalid", id).put("message", message).finish()
+  }
 }
+
+fn reply(kind: Str, id: RequestId) -> json.Writer { json.object().put("type", kind).put("id", id) }

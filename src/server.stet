@@ -1,5 +1,4 @@
 // Receives datagrams, and answers each in a task of its own.
-import format { Flat }
 import net
 import tasks
 import ./advice { Advice, advise }
@@ -8,7 +7,7 @@ import ./channels { Channel }
 import ./listings { count_ignored, without_odd_listings }
 import ./mesh { LiveMesh }
 import ./policy { Policy }
-import ./protocol { Answer, Bar, Problem, Reply, RequestId }
+import ./protocol { Answer, RequestId }
 import ./region { Region }
 import ./saved_bars
 import ./scan { Scan }
@@ -63,23 +62,21 @@ fn reply_to(socket: net.Socket, policy: Policy, datagram: Datagram) {
   _ = Udp.reply(socket, datagram.sender, reply)
 }
 
-fn answer(policy: Policy, id: RequestId, datagram: [u8]) -> Reply {
+fn answer(policy: Policy, id: RequestId, datagram: [u8]) -> Answer {
   claim if protocol.read_request(datagram) returns request {
     match request {
       :scan(sent) => bars.bar_from_now never called
-        and result.ignored == count_ignored(sent.neighbors)
+        and result is :advice(advice, ignored)
+        and ignored == count_ignored(sent.neighbors)
         and any advice_for(under, asked, by) returned given {
-          under == id
-            and asked == without_odd_listings(sent)
-            and by == policy
-            and result.answer.value.advice() == given
+          under == id and asked == without_odd_listings(sent) and by == policy and given == advice
         }
-      :radar(report) => result.ignored is none and any bar_channel(channel, region) returned given {
-        channel == report.channel and region == policy.region and given == result.answer.value
+      :radar(report) => any bar_channel(channel, region) returned given {
+        channel == report.channel and region == policy.region and given == result
       }
     }
   } else {
-    result.answer.value is :invalid(_) and result.ignored is none and bars.bar_from_now never called
+    result is :invalid(_) and bars.bar_from_now never called
   }
 
   // Nothing but a valid scan changes what's remembered, and it's only advised once.
@@ -90,16 +87,11 @@ fn answer(policy: Policy, id: RequestId, datagram: [u8]) -> Reply {
       and asked == without_odd_listings(sent)
   }
 
-  request = protocol.read_request(datagram) catch e {
-    return Reply { answer: Flat(Answer.invalid(Problem { message: "{e}" })) }
-  }
-
+  request = protocol.read_request(datagram) catch e { return :invalid("{e}") }
   match request {
-    :scan(sent) => Reply {
-      answer: Flat(Answer.of(advice_for(id, without_odd_listings(sent), policy))),
-      ignored: count_ignored(sent.neighbors),
-    }
-    :radar(report) => Reply { answer: Flat(bar_channel(report.channel, policy.region)) }
+    :scan(sent) =>
+      :advice(advice_for(id, without_odd_listings(sent), policy), count_ignored(sent.neighbors))
+    :radar(report) => bar_channel(report.channel, policy.region)
   }
 }
 
@@ -124,11 +116,11 @@ fn advice_for(id: RequestId, scan: Scan, policy: Policy) -> Advice {
 
 fn bar_channel(channel: Channel, region: Region) -> Answer {
   // A report is acknowledged only once its bar is on disk.
-  claim if result is :barred(_) { saved_bars.save(channel) returned _ }
+  claim if result is :barred(_, _) { saved_bars.save(channel) returned _ }
 
   // The answer names this channel and the table's time, and only a failed save changes it.
   claim match result {
-    :barred(bar) => bar.channel == channel and bar.minutes == region.bar_minutes
+    :barred(named, minutes) => named == channel and minutes == region.bar_minutes
     :not_saved => saved_bars.save(channel) failed _
     else => false
   }
@@ -149,5 +141,5 @@ fn bar_channel(channel: Channel, region: Region) -> Answer {
     return :not_saved
   }
 
-  :barred(Bar { channel, minutes: region.bar_minutes })
+  :barred(channel, minutes: region.bar_minutes)
 }
