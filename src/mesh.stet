@@ -1,5 +1,5 @@
 // What's remembered of the named radios, and the advice that depends on it.
-import ./advice { Advice, Stay, gain_exceeds_margin, is_permitted }
+import ./advice { Advice, gain_exceeds_margin, is_permitted }
 import ./bssid { Bssid }
 import ./channels { Channel }
 import ./competitors { chosen_stay_chosen, competitors_of, same_listings_same_competitors }
@@ -85,12 +85,7 @@ pub fn Mesh.advise(
   // Until then, the radio is told how many more are needed. Any other advice is the plain one.
   spec plain = advice.advise(as_counted, policy.region, barred, policy.margin)
   claim if shows_gain and not ends_with_calls(@row_of(name).calls, policy.confirm, scan.current) {
-    result is :stay(stay)
-      and plain is :move(held_back)
-      and stay.current == held_back.current
-      and stay.waiting is some(waiting)
-      and ends_with_calls(@row_of(name).calls, policy.confirm - waiting, scan.current)
-      and not ends_with_calls(@row_of(name).calls, policy.confirm - waiting + 1, scan.current)
+    @row_of(name).holds_back(plain, result, scan.current, policy.confirm)
   } else {
     result == plain
   }
@@ -130,8 +125,7 @@ pub fn Mesh.advise(
   expected = @with_moves(name, scan, barred, now)
   proposed = advice.advise(expected, policy.region, barred, policy.margin)
   var row = @row_of(name)
-  row.add(id, if calls_for_move(proposed) { scan.current } else { none })
-  given = confirmed(proposed, policy.confirm - row.size())
+  given = row.confirm(id, proposed, policy.confirm)
   @remember(Radio { name, row })
 
   // A mover may reach its target while others' scans that heard it elsewhere are still to come.
@@ -141,17 +135,6 @@ pub fn Mesh.advise(
   }
 
   given
-}
-
-fn calls_for_move(proposed: Advice) -> Bool { proposed is :move(move) and move.reason is :gain }
-
-// Holds back a move for gain while more scans are needed.
-fn confirmed(take proposed: Advice, scans_needed: Int) -> Advice {
-  if proposed is :move(move) and move.reason is :gain and scans_needed > 0 {
-    return :stay(Stay { current: move.current, waiting: scans_needed })
-  }
-
-  proposed
 }
 
 // Whether a move counts for a listing in a scan from the radio `name`.

@@ -1,5 +1,6 @@
 // The mesh is compared with a slow model, which keeps every scan and works from the rules' words.
 import random
+import ./advice { Stay }
 import ./any_int { AnyInt }
 import ./channels { Span }
 import ./helpers { ghz_2_4, ghz_5, neighbor, network, sent_by }
@@ -101,9 +102,9 @@ fn Model.answer(
 const small_table = Region {
   bar_minutes: 30,
   choices: [
-    region.Row { band: :ghz_5, width: 80, numbers: [42, 58, 106] },
-    region.Row { band: :ghz_5, width: 40, numbers: [38] },
-    region.Row { band: :ghz_2_4, width: 20, numbers: [1, 6] },
+    region.ChannelGroup { band: :ghz_5, width: 80, numbers: [42, 58, 106] },
+    region.ChannelGroup { band: :ghz_5, width: 40, numbers: [38] },
+    region.ChannelGroup { band: :ghz_2_4, width: 20, numbers: [1, 6] },
   ],
 }
 

@@ -6,16 +6,19 @@ pub type Minutes = u32 where it >= 1
 
 pub data Region is Json {
   bar_minutes: Minutes,  // how long radar bars a channel
-  choices: List<Row> where it.any(row => not row.numbers.is_empty()), "must list a channel",
+  choices: List<ChannelGroup>
+    where it.any(group => not group.numbers.is_empty()), "must list a channel",
 }
 
-pub data Row { band: Band, width: Width, numbers: List<u16> }
+pub data ChannelGroup { band: Band, width: Width, numbers: List<u16> }
   where numbers.all(number => channels.exists(band, number, width)),
     "has a number that isn't the center of a channel of that band and width"
 
 pub spec fn Region.lists(self, channel: Channel) -> Bool {
-  any row in @choices {
-    row.band == channel.band and row.width == channel.width and row.numbers.has(channel.number)
+  any group in @choices {
+    group.band == channel.band
+      and group.width == channel.width
+      and group.numbers.has(channel.number)
   }
 }
 
@@ -26,8 +29,8 @@ pub fn Region.channels(self) -> List<Channel> {
   // With no channels at all, every radio would be told to stop sending.
   claim not result.is_empty()
 
-  @choices.flat_map(row => {
-    row.numbers.map(number => Channel(Span { band: row.band, number, width: row.width }))
+  @choices.flat_map(group => {
+    group.numbers.map(number => Channel(Span { band: group.band, number, width: group.width }))
   })
 }
 

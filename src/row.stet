@@ -1,5 +1,8 @@
-// How many of a radio's scans in a row have called for a move from the same channel.
+// How many of a radio's scans in a row have called for a move from the same channel. A move for
+// gain is held back until there are enough.
+import ./advice { Advice, Stay }
 import ./channels { Channel }
+import ./policy { Confirm }
 import ./protocol { RequestId }
 
 // The channel that a scan called for a move from, or none if it didn't call for one.
@@ -37,7 +40,7 @@ pub type Row {
 
 pub fn Row.new() -> Row { Row {} }
 
-pub fn Row.size(self) -> Size {
+fn Row.size(self) -> Size {
   claim if @calls.last() is some(some(current)) {
     ends_with_calls(@calls, result, current) and not ends_with_calls(@calls, result + 1, current)
   }
@@ -50,7 +53,7 @@ pub spec fn Row.calls_before(self, id: RequestId) -> [Call] {
   if @last_id == id { @calls[..@calls.size - 1] } else { @calls }
 }
 
-pub fn Row.add(edit self, id: RequestId, from: Call) {
+fn Row.add(edit self, id: RequestId, from: Call) {
   claim @last_id == id and @calls == (old self).calls_before(id) + [from]
 
   spec earlier = @calls_before(id)
@@ -58,4 +61,34 @@ pub fn Row.add(edit self, id: RequestId, from: Call) {
   @last_id = id
   @streak = @before_last.then(from)
   @calls = proof_only(earlier + [from])
+}
+
+// Whether `given` is a stay in place of the move `proposed`, and says exactly how many more scans
+// from `current` this row needs.
+pub spec fn Row.holds_back(
+  self,
+  proposed: Advice,
+  given: Advice,
+  current: Channel,
+  confirm: Int,
+) -> Bool {
+  given is :stay(stay)
+    and proposed is :move(move)
+    and stay.current == move.current
+    and stay.waiting is some(waiting)
+    and ends_with_calls(@calls, confirm - waiting, current)
+    and not ends_with_calls(@calls, confirm - waiting + 1, current)
+}
+
+// Adds a scan whose advice would be `proposed`, and returns the advice to give.
+pub fn Row.confirm(edit self, id: RequestId, take proposed: Advice, confirm: Confirm) -> Advice {
+  if proposed is :move(move) and move.reason is :gain {
+    @add(id, move.current.channel)
+    waiting = confirm - @size()
+    if waiting > 0 { return :stay(Stay { current: move.current, waiting }) }
+  } else {
+    @add(id, none)
+  }
+
+  proposed
 }
