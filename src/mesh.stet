@@ -7,7 +7,7 @@ import ./moves { MoveUnderWay }
 import ./policy { Policy }
 import ./protocol { RequestId }
 import ./row { Row, ends_with_calls }
-import ./scan { Neighbor, Scan }
+import ./scan { NamedScan, Neighbor, Scan }
 
 const max_radios = 64
 
@@ -32,12 +32,10 @@ pub shared port LiveMesh = Mesh { advise }
 
 pub fn Mesh.new() -> Mesh { Mesh {} }
 
-// Answers a scan from the radio `name`.
 pub fn Mesh.advise(
   edit self,
-  name: Bssid,
   id: RequestId,
-  scan: Scan,
+  scan: NamedScan,
   policy: Policy,
   barred: [Channel],
   now: MonotonicTime,
@@ -67,32 +65,33 @@ pub fn Mesh.advise(
 
   // The scan follows the radio's earlier ones, or replaces the last if it's resent. It calls for a
   // move exactly if its channel is permitted, and another's gain is above the margin.
-  spec as_counted = (old self).with_moves(name, scan, barred, now)
+  spec radio = scan.name()
+  spec as_counted = (old self).with_moves(scan, barred, now)
   spec shows_gain = is_permitted(scan.current, scan, policy.region, barred) and any other: Channel {
     is_permitted(other, scan, policy.region, barred)
       and gain_exceeds_margin(as_counted, other, policy.margin)
   }
 
-  claim @row_of(name).last_id == id
-  claim @row_of(name).calls
-    == (old self).row_of(name).calls_before(id) + [if shows_gain { scan.current } else { none }]
+  claim @row_of(radio).last_id == id
+  claim @row_of(radio).calls
+    == (old self).row_of(radio).calls_before(id) + [if shows_gain { scan.current } else { none }]
 
   // A permitted channel is left only after the set number of such scans in a row.
   claim if result is :move(_) and is_permitted(scan.current, scan, policy.region, barred) {
-    ends_with_calls(@row_of(name).calls, policy.confirm, scan.current)
+    ends_with_calls(@row_of(radio).calls, policy.confirm, scan.current)
   }
 
   // Until then, the radio is told how many more are needed. Any other advice is the plain one.
   spec plain = advice.advise(as_counted, policy.region, barred, policy.margin)
-  claim if shows_gain and not ends_with_calls(@row_of(name).calls, policy.confirm, scan.current) {
-    @row_of(name).holds_back(plain, result, scan.current, policy.confirm)
+  claim if shows_gain and not ends_with_calls(@row_of(radio).calls, policy.confirm, scan.current) {
+    @row_of(radio).holds_back(plain, result, scan.current, policy.confirm)
   } else {
     result == plain
   }
 
   // The others are remembered as they were, except the oldest if there's no room for it.
-  spec others = (old @radios).filter(radio => radio.name != name)
-  claim @radios.last()?.name == name
+  spec others = (old @radios).filter(other => other.name != radio)
+  claim @radios.last()?.name == radio
   claim identical(@radios[..@radios.size - 1], others[max(others.size - 63, 0)..])
 
   // Another radio's move is left as it was, unless that radio is displaced. This radio's is only
@@ -104,7 +103,7 @@ pub fn Mesh.advise(
   }
 
   spec kept = remembered.filter(
-    move => move.mover != name or (result is :stay(_) and scan.current == move.target)
+    move => move.mover != radio or (result is :stay(_) and scan.current == move.target)
   )
 
   // A move begins exactly if the radio is told to move: with all that it owns, to that target, for
@@ -112,7 +111,7 @@ pub fn Mesh.advise(
   claim if result is :move(told) {
     @moves.last() is some(begun)
       and identical(@moves[..@moves.size - 1], kept)
-      and begun.mover == name
+      and begun.mover == radio
       and begun.target == told.target.channel
       and begun.ends == now + 120s
       and every bssid: Bssid {
@@ -122,7 +121,8 @@ pub fn Mesh.advise(
     identical(@moves, kept)
   }
 
-  expected = @with_moves(name, scan, barred, now)
+  name = scan.name()
+  expected = @with_moves(scan, barred, now)
   proposed = advice.advise(expected, policy.region, barred, policy.margin)
   var row = @row_of(name)
   given = row.confirm(id, proposed, policy.confirm)
@@ -131,22 +131,21 @@ pub fn Mesh.advise(
   // A mover may reach its target while others' scans that heard it elsewhere are still to come.
   @end_move(name, unless_to: if given is :stay(_) { scan.current } else { none })
   if given is :move(told) {
-    @moves.push(MoveUnderWay.new(name, scan, told.target.channel, now))
+    @moves.push(MoveUnderWay.new(scan, told.target.channel, now))
   }
 
   given
 }
 
-// Whether a move counts for a listing in a scan from the radio `name`.
+// Whether a move counts for a listing in this scan.
 spec fn shifts(
   move: MoveUnderWay,
   listed: Neighbor,
-  name: Bssid,
-  scan: Scan,
+  scan: NamedScan,
   barred: [Channel],
   now: MonotonicTime,
 ) -> Bool {
-  move.mover != name
+  move.mover != scan.name()
     and move.networks.has(listed.bssid)
     and move.target.band == scan.current.band
     and listed.channel.band == scan.current.band
@@ -160,30 +159,29 @@ spec fn shows_moves(
   counted: [Neighbor],
   heard: [Neighbor],
   moves: [MoveUnderWay],
-  name: Bssid,
-  scan: Scan,
+  scan: NamedScan,
   barred: [Channel],
   now: MonotonicTime,
 ) -> Bool {
   counted.size == heard.size and every at, listed in heard {
-    latest = moves.last_where(move => shifts(move, listed, name, scan, barred, now))
+    latest = moves.last_where(move => shifts(move, listed, scan, barred, now))
     counted[at] == Neighbor { ..listed, channel: latest?.target else listed.channel }
   }
 }
 
 // The scan's competitors, with the other radios' moves counted. They're chosen as they were heard,
 // since a listing's channel can decide which transmitter its network has.
-fn Mesh.with_moves(self, name: Bssid, scan: Scan, barred: [Channel], now: MonotonicTime) -> Scan {
+fn Mesh.with_moves(self, scan: NamedScan, barred: [Channel], now: MonotonicTime) -> Scan {
   claim result == Scan { ..scan, own: [], neighbors: result.neighbors }
   claim competitors_of(scan) returns _
-  claim shows_moves(result.neighbors, competitors_of(scan), @moves, name, scan, barred, now)
+  claim shows_moves(result.neighbors, competitors_of(scan), @moves, scan, barred, now)
 
   // A later move overrides an earlier one.
   var neighbors = competitors_of(scan)
   for at, move in @moves {
-    invariant shows_moves(neighbors, competitors_of(scan), @moves[..at], name, scan, barred, now)
+    invariant shows_moves(neighbors, competitors_of(scan), @moves[..at], scan, barred, now)
 
-    if move.mover != name and move.counts(scan.current.band, barred, now) {
+    if move.mover != scan.name() and move.counts(scan.current.band, barred, now) {
       neighbors = neighbors.map(listed => move.shift(listed))
     }
   }
@@ -219,12 +217,11 @@ fn Mesh.end_move(edit self, mover: Bssid, unless_to: Channel?) {
 // Moves neither add a competitor nor hide one, and leave it the signal and busy time that it had.
 pub proof fn moves_keep_competitors(
   mesh: Mesh,
-  name: Bssid,
-  scan: Scan,
+  scan: NamedScan,
   barred: [Channel],
   now: MonotonicTime,
 ) {
-  spec counted = competitors_of(mesh.with_moves(name, scan, barred, now))
+  spec counted = competitors_of(mesh.with_moves(scan, barred, now))
   claim every heard in competitors_of(scan) {
     any kept in counted {
       kept.bssid == heard.bssid and kept.signal == heard.signal and kept.busy == heard.busy
@@ -235,20 +232,19 @@ pub proof fn moves_keep_competitors(
     any heard in competitors_of(scan) { kept.bssid == heard.bssid }
   }
 
-  chosen_stay_chosen(mesh.with_moves(name, scan, barred, now))
+  chosen_stay_chosen(mesh.with_moves(scan, barred, now))
 }
 
 // With `repeats_change_no_advice`, this shows that repeats change nothing for a named radio either.
 pub proof fn moves_keep_repeats_alike(
   mesh: Mesh,
-  name: Bssid,
-  a: Scan,
-  b: Scan,
+  a: NamedScan,
+  b: NamedScan,
   barred: [Channel],
   now: MonotonicTime,
 ) {
   require a.hears_same_as(b)
-  claim mesh.with_moves(name, a, barred, now).hears_same_as(mesh.with_moves(name, b, barred, now))
+  claim mesh.with_moves(a, barred, now).hears_same_as(mesh.with_moves(b, barred, now))
 
   same_listings_same_competitors(a, b)
   permutation_has_same_items(competitors_of(a), competitors_of(b))

@@ -168,7 +168,7 @@ test "the mesh agrees with a log of every scan" (seed: u32) {
     for scan in scans {
       name = scan.radio else panic("every scan here is named")
       id = rng.below(3)
-      expect mesh.advise(name, id, scan, policy, barred, now)
+      expect mesh.advise(id, scan, policy, barred, now)
         == model.answer(name, id, scan, policy, barred, now)
     }
   }

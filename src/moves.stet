@@ -2,7 +2,7 @@
 import ./advice { is_barred }
 import ./bssid { Bssid }
 import ./channels { Band, Channel }
-import ./scan { Neighbor, Scan }
+import ./scan { NamedScan, Neighbor }
 
 const time_to_move = 2m
 
@@ -16,17 +16,12 @@ pub type MoveUnderWay {
 }
   claim @networks.is_sorted()
 
-// The move of the radio `mover`, which sent `scan`.
-pub fn MoveUnderWay.new(
-  mover: Bssid,
-  scan: Scan,
-  target: Channel,
-  now: MonotonicTime,
-) -> MoveUnderWay {
+// The move of the radio that sent `scan`. Its name counts as one of its own networks.
+pub fn MoveUnderWay.new(scan: NamedScan, target: Channel, now: MonotonicTime) -> MoveUnderWay {
   var networks = copy scan.own
-  if scan.radio is some(name) { networks.push(name) }
+  networks.push(scan.name())
   networks.sort()
-  MoveUnderWay { mover, networks, target, ends: now + time_to_move }
+  MoveUnderWay { mover: scan.name(), networks, target, ends: now + time_to_move }
 }
 
 fn MoveUnderWay.takes_along(self, bssid: Bssid) -> Bool {

@@ -40,6 +40,11 @@ pub ScanOf<Listed: Json> is Json { null_is_none = false }
 
 pub type Scan = ScanOf<Neighbor>
 
+// A scan that's advised as part of the mesh.
+pub type NamedScan = Scan where it.radio is not none
+
+pub fn NamedScan.name(self) -> Bssid { @radio else panic("a NamedScan has a radio") }
+
 pub fn ScanOf.with_neighbors(self, take neighbors: List<Neighbor>) -> Scan {
   Scan {
     radio: @radio,

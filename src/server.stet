@@ -99,8 +99,8 @@ fn advice_for(id: RequestId, scan: Scan, policy: Policy) -> Advice {
   // It goes by the bars that were in force as it was answered.
   claim last bars.barred_now returned in_force and match scan.radio {
     none => result == advise(scan, policy.region, in_force, policy.margin)
-    some(name) => last Clock.monotonic returned now
-      and last LiveMesh.advise(name, id, scan, policy, in_force, now) returned given
+    some(_) => last Clock.monotonic returned now
+      and last LiveMesh.advise(id, scan, policy, in_force, now) returned given
       and result == given
   }
 
@@ -108,10 +108,8 @@ fn advice_for(id: RequestId, scan: Scan, policy: Policy) -> Advice {
   claim LiveMesh.advise.calls.size == if scan.radio is none { 0 } else { 1 }
 
   barred = bars.barred_now()
-  match scan.radio {
-    none => advise(scan, policy.region, barred, policy.margin)
-    some(name) => LiveMesh.advise(name, id, scan, policy, barred, Clock.monotonic())
-  }
+  if scan.radio is none { return advise(scan, policy.region, barred, policy.margin) }
+  LiveMesh.advise(id, scan, policy, barred, Clock.monotonic())
 }
 
 fn bar_channel(channel: Channel, region: Region) -> Answer {
