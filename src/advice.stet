@@ -20,7 +20,7 @@ pub data NoChannel { reason: Reason, current: Rating }
 pub type Advice = stay(Stay) | move(Move) | no_channel(NoChannel)
 pub Advice is Json { tag = :member("type") }
 
-pub spec fn Advice.recommended(self) -> Channel? {
+spec fn Advice.recommended(self) -> Channel? {
   match self {
     :stay(stay) => stay.current.channel
     :move(move) => move.target.channel
@@ -34,6 +34,35 @@ pub spec fn is_permitted(channel: Channel, scan: Scan, region: Region, barred: [
     and channel.width <= scan.max_width
     and channel.lies_within(scan.min_mhz?.value, scan.max_mhz?.value)
     and every bar in barred { not channel.overlaps(bar) }
+}
+
+// Not one MHz of a recommended channel is barred.
+pub spec fn Advice.avoids_bars(self, barred: [Channel]) -> Bool {
+  channel = @recommended() else return true
+  every bar in barred {
+    every mhz: Int { not (channel.covers(mhz) and bar.covers(mhz)) }
+  }
+}
+
+// Not one MHz of it is outside the radio's limits.
+pub spec fn Advice.keeps_within_limits(self, scan: Scan) -> Bool {
+  channel = @recommended() else return true
+  every mhz: Int {
+    if channel.covers(mhz) { scan.reaches(mhz) }
+  }
+}
+
+// A permitted channel is recommended whenever there is one, and no other ever is.
+pub spec fn Advice.is_permitted_if_possible(
+  self,
+  scan: Scan,
+  region: Region,
+  barred: [Channel],
+) -> Bool {
+  match @recommended() {
+    some(channel) => is_permitted(channel, scan, region, barred)
+    none => every channel: Channel { not is_permitted(channel, scan, region, barred) }
+  }
 }
 
 fn permitted_channels(scan: Scan, region: Region, barred: [Channel]) -> List<Channel> {
@@ -68,25 +97,8 @@ spec fn is_true(reason: Reason, scan: Scan, region: Region, barred: [Channel]) -
 }
 
 pub fn advise(scan: Scan, region: Region, barred: [Channel], margin: Margin) -> Advice {
-  // Not one MHz of a recommended channel is barred.
-  claim if result.recommended() is some(channel) {
-    every bar in barred {
-      every mhz: Int { not (channel.covers(mhz) and bar.covers(mhz)) }
-    }
-  }
-
-  // Not one MHz of it is outside the radio's limits.
-  claim if result.recommended() is some(channel) {
-    every mhz: Int {
-      if channel.covers(mhz) { scan.reaches(mhz) }
-    }
-  }
-
-  // A permitted channel is recommended whenever there is one.
-  claim match result.recommended() {
-    some(channel) => is_permitted(channel, scan, region, barred)
-    none => every channel: Channel { not is_permitted(channel, scan, region, barred) }
-  }
+  claim result.avoids_bars(barred) and result.keeps_within_limits(scan)
+  claim result.is_permitted_if_possible(scan, region, barred)
 
   // A move is to the best channel, and leaves a permitted one only for more than the margin.
   claim if result is :move(move) {

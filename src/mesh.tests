@@ -3,8 +3,10 @@ import random
 import ./advice { Stay }
 import ./any_int { AnyInt }
 import ./channels { Span }
+import ./competitors { competitors_of }
 import ./helpers { ghz_2_4, ghz_5, neighbor, network, sent_by }
 import ./region { Region }
+import ./scan { Scan }
 
 data Logged {
   name: Bssid,

@@ -9,7 +9,7 @@ import ./protocol { RequestId }
 pub type Call = Channel?
 
 // Whether each of the last `count` scans called for a move from `current`.
-pub spec fn ends_with_calls(calls: [Call], count: Int, current: Channel) -> Bool {
+spec fn ends_with_calls(calls: [Call], count: Int, current: Channel) -> Bool {
   0 <= count <= calls.size and every at in calls.size - count..calls.size { calls[at] == current }
 }
 
@@ -29,7 +29,7 @@ fn Streak.then(self, from: Call) -> Streak {
 }
 
 pub type Row {
-  pub readonly last_id: RequestId? = none,
+  last_id: RequestId? = none,
   before_last: Streak = Streak {},  // what a resent scan adds to
   streak: Streak = Streak {},
   pub readonly calls: ProofOnly<List<Call>> = proof_only([]),  // one for each scan, oldest first
@@ -49,18 +49,28 @@ fn Row.size(self) -> Size {
 }
 
 // The scans that one with this id follows. It takes the last one's place if it has the same id.
-pub spec fn Row.calls_before(self, id: RequestId) -> [Call] {
+spec fn Row.calls_before(self, id: RequestId) -> [Call] {
   if @last_id == id { @calls[..@calls.size - 1] } else { @calls }
 }
 
-fn Row.add(edit self, id: RequestId, from: Call) {
-  claim @last_id == id and @calls == (old self).calls_before(id) + [from]
+// Whether this is the row `earlier`, after one more scan.
+pub spec fn Row.follows_from(self, earlier: Row, id: RequestId, call: Call) -> Bool {
+  @last_id == id and @calls == earlier.calls_before(id) + [call]
+}
+
+fn Row.add_call(edit self, id: RequestId, from: Call) {
+  claim @follows_from(old self, id, from)
 
   spec earlier = @calls_before(id)
   if @last_id != id { @before_last = @streak }
   @last_id = id
   @streak = @before_last.then(from)
   @calls = proof_only(earlier + [from])
+}
+
+// Whether each of the radio's last `confirm` scans called for a move from `current`.
+pub spec fn Row.confirms(self, current: Channel, confirm: Int) -> Bool {
+  ends_with_calls(@calls, confirm, current)
 }
 
 // Whether `given` is a stay in place of the move `proposed`, and says exactly how many more scans
@@ -81,13 +91,13 @@ pub spec fn Row.holds_back(
 }
 
 // Adds a scan whose advice would be `proposed`, and returns the advice to give.
-pub fn Row.confirm(edit self, id: RequestId, take proposed: Advice, confirm: Confirm) -> Advice {
+pub fn Row.add_scan(edit self, id: RequestId, take proposed: Advice, confirm: Confirm) -> Advice {
   if proposed is :move(move) and move.reason is :gain {
-    @add(id, move.current.channel)
+    @add_call(id, move.current.channel)
     waiting = confirm - @size()
     if waiting > 0 { return :stay(Stay { current: move.current, waiting }) }
   } else {
-    @add(id, none)
+    @add_call(id, none)
   }
 
   proposed
