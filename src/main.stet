@@ -12,10 +12,10 @@ import tasks
 import server/saved_state
 import ./advice { Margin }
 import ./bars { Bars, LiveBars }
+import ./full_disk { Reserve, ReserveFile, ReserveTurn }
 import ./mesh { LiveMesh, Mesh }
 import ./policy { Confirm, Policy }
 import ./region { Region }
-import ./reserve { Reserve, ReserveFile, ReserveTurn }
 import ./saved_bars { database }
 import ./server
 
@@ -57,7 +57,6 @@ claim never uses server.advice_for except [server.answer]
 // Returns true if it was told to stop, and false if the socket failed.
 fn run(address: net.Address, policy: Policy) -> Bool {
   saved_bars.restore(policy.region.bar_duration())
-  reserve.top_up()
   socket = net.listen_udp(address.host, address.port)
   Console.line("listening on {address}")
   tasks.cancel_when(
@@ -78,13 +77,12 @@ fn main() -> u8 {
   policy = Policy { region, margin: options.margin, confirm: options.confirm }
   folder = options.data.path()
   _serving = serving.begin()
-  with Reserve = ReserveFile.new(folder), ReserveTurn = semaphore.Semaphore.new(1) {
-    // After a crash, the store takes no change until it has had room to copy its files.
-    with saved_state.Store = reserve.lend(() => database.open_in(folder)),
-        LiveBars = Bars.new(),
-        LiveMesh = Mesh.new() {
-      was_told_to_stop = database.upkeep().run(() => run(options.listen, policy))
-      if was_told_to_stop { 0 } else { io.report(1, "adviser: the socket failed") }
-    }
+  with Reserve = ReserveFile.new(folder),
+      ReserveTurn = semaphore.Semaphore.new(1),
+      saved_state.Store = full_disk.open_store(folder),
+      LiveBars = Bars.new(),
+      LiveMesh = Mesh.new() {
+    was_told_to_stop = database.upkeep().run(() => run(options.listen, policy))
+    if was_told_to_stop { 0 } else { io.report(1, "adviser: the socket failed") }
   }
 }

@@ -1,15 +1,14 @@
 // A copy on disk of which channels are barred, for after a restart. Advice goes by the bars in
-// memory, so that radar is heeded even while the disk is full.
+// memory, so that radar is heeded even while the disk is full. Changes go through full_disk.stet,
+// which makes room for them.
 //
 // No times are saved. A router can't tell how long it was off, so a restart begins each bar again.
-import error
 import tasks
-import server/rules
 import server/saved_state
 import server/store
 import ./bars
 import ./channels { Channel }
-import ./reserve
+import ./full_disk
 
 const reconcile_interval = 1m
 
@@ -50,22 +49,6 @@ fn State.remove_unless_renewed(edit self, ended: SavedBar) {
   if @bars.get(key(ended.channel))?.saves == ended.saves { @bars.remove(key(ended.channel)) }
 }
 
-// Runs a change, and if the disk is full, runs it again in space from the reserve.
-fn with_room(change: fn() fails error.Error) {
-  change() catch error.Error { cause: :full, effect: :not_applied, .. } {
-    reserve.lend(() => {
-      change()
-
-      // The store's files grow with each change until they're rewritten, and would use up the
-      // reserve.
-      database.erase_removed_data() catch e { Log.line("couldn't rewrite the saved bars: {e}") }
-    })
-  }
-
-  // The store's own reserve soaks up what's lent, and frees it again at later changes.
-  reserve.top_up()
-}
-
 // Returns once the bar is on disk. Put it in LiveBars first, or `reconcile` could remove it.
 pub fn save(channel: Channel) {
   claim before State.save(_, saved) { saved == channel }
@@ -77,10 +60,7 @@ pub fn save(channel: Channel) {
     State.save(_, channel) returned _ and saved_state.Database.change returned _
   }
 
-  with_room(() => database.change(rules.no_caller(), (state, tx) => {
-    tx.allow_when_full()  // A router's disk is small, and its logs can fill it.
-    state.save(channel)
-  }))
+  full_disk.add_rows(state => state.save(channel))
 }
 
 fn on_disk() -> List<SavedBar> {
@@ -143,9 +123,7 @@ fn reconcile() {
 
   for bar in saved {
     if not barred.has(bar.channel) {
-      with_room(
-        () => database.change(rules.no_caller(), (state, _) => state.remove_unless_renewed(bar))
-      )
+      full_disk.remove_rows(state => state.remove_unless_renewed(bar))
     }
   }
 }
@@ -154,6 +132,6 @@ fn reconcile() {
 pub fn keep_up_to_date() {
   while tasks.sleep(reconcile_interval) is :woke {
     tasks.isolated(reconcile) catch e { Log.line("couldn't update the saved bars: {e}") }
-    reserve.top_up()
+    full_disk.top_up_reserve()
   }
 }
