@@ -6,8 +6,8 @@ import ./channels { Channel, Span, Width }
 
 pub type Percent = Int where 0 <= it <= 100
 
-// Names the device that a neighbor's network comes from, which may announce several. Access points
-// write all zeros or all ones when they don't know it.
+// Names the hardware that announces a neighbor's network, and often several. "Radio" is kept for
+// the mesh's own. Access points write all zeros or all ones when they don't know the transmitter.
 pub type Transmitter = Bssid where it.bytes != [0; 6] and it.bytes != [0xff; 6]
 
 pub data Neighbor {
